@@ -1,0 +1,1 @@
+// Recovers SMPTE linear timecode from recorded audio.
