@@ -1,0 +1,86 @@
+// Reads one 80-bit timecode word from the spacing of its edges.
+//
+// Each bit has a cell of its own, with an edge at both ends, and a 1 has another in the middle. So
+// an interval between edges is either a whole cell or half of one.
+
+import ./counting { FrameNumber, Hour, Minute, Second, Time }
+
+const word_bits = 80
+const data_bits = 64
+
+// Bits 64 to 79 of every word, with bit 64 lowest. They take 29 intervals.
+const sync_word = 0b1011_1111_1111_1100
+pub const sync_bits = word_bits - data_bits
+pub const sync_intervals = 29
+
+// These are fractions of a cell.
+const min_half = 0.2
+const max_half = 0.75
+const min_whole = 0.65
+const max_whole = 1.35
+
+// How far each bit pulls the expected cell toward its own length, so as to follow a drifting speed.
+const tracking = 0.125
+
+pub type Progress = unfinished | complete | broken
+
+// A word that's partly read. It's always read from bit 79 down to bit 0, whichever way the audio
+// plays, since the sync word at that end gives the speed.
+pub type Word {
+  cell: F64,
+  bits_left: Int where 0 <= it <= word_bits,
+  bits: u64 = 0,
+  first_half: F64? = none,
+}
+
+// `sync_length` is the number of samples that the sync word takes.
+pub fn Word.new(sync_length: F64) -> Word {
+  Word { cell: sync_length / F64(sync_bits), bits_left: word_bits }
+}
+
+// Reads the next interval, which is a number of samples.
+pub fn Word.add(edit self, interval: F64) -> Progress {
+  if interval <= min_half * @cell { return :broken }
+
+  is_half = interval < max_half * @cell
+  if @first_half.take() is some(half) {
+    return if is_half { @add_bit(1, half + interval) } else { :broken }
+  }
+
+  if not is_half { return @add_bit(0, interval) }
+  @first_half = interval
+  :unfinished
+}
+
+fn Word.add_bit(edit self, bit: u64, length: F64) -> Progress {
+  if @bits_left == 0 or not min_whole * @cell < length < max_whole * @cell { return :broken }
+  @cell += (length - @cell) * tracking
+  @bits_left -= 1
+
+  if @bits_left < data_bits {
+    @bits |= bit << @bits_left
+  } else if bit != (sync_word >> (@bits_left - data_bits)) & 1 {
+    return :broken
+  }
+
+  if @bits_left == 0 { :complete } else { :unfinished }
+}
+
+// Returns the time in a complete word, or none if its digits aren't a time. The parity bit is
+// ignored, since many generators don't set it, and a glitch usually flips two bits.
+pub fn Word.time(self) -> Time? {
+  Time {
+    frames: try FrameNumber.of(try decimal(@bits, 0b11)),
+    seconds: try Second.of(try decimal(@bits >> 16, 0b111)),
+    minutes: try Minute.of(try decimal(@bits >> 32, 0b111)),
+    hours: try Hour.of(try decimal(@bits >> 48, 0b11)),
+    is_drop_frame: (@bits >> 10) & 1 == 1,
+  }
+}
+
+// A field has its units in bits 0 to 3, and its tens from bit 8.
+fn decimal(field: u64, tens_mask: u8) -> Int? {
+  units = Int(field & 0b1111)
+  tens = Int((field >> 8) & tens_mask)
+  if units <= 9 { tens * 10 + units } else { none }
+}
