@@ -1,5 +1,6 @@
 // Helpers that the tests share. They call none of the library's code.
 
+import random
 import ./counting { FrameNumber, Hour, Minute, Second, Time }
 
 pub fn at(hours: Hour, minutes: Minute, seconds: Second, frames: FrameNumber) -> Time {
@@ -31,4 +32,25 @@ pub fn word_bits(time: Time, spare: u64 = 0) -> List<Bool> {
 
   for digit in "0011111111111101".bytes { bits.push(digit == '1') }
   bits
+}
+
+// Returns a square wave of these frames, in which each takes `160 * half_cell` samples.
+pub fn audio_of(times: [Time], half_cell: Size = 10) -> List<F32> {
+  var samples = List<F32>(), level: F32 = -0.5
+  for time in times {
+    for bit in word_bits(time) {
+      level = -level
+      samples.grow_by(half_cell, level)
+      if bit { level = -level }
+      samples.grow_by(half_cell, level)
+    }
+  }
+
+  samples
+}
+
+// Adds white noise. `strength` is its RMS level, as a share of the signal's.
+pub fn with_noise(samples: [F32], strength: F64, seed: Int) -> List<F32> {
+  var rng = random.new(seed)
+  samples.map(sample => sample + F32(0.5 * strength * rng.normal()))
 }

@@ -1,0 +1,76 @@
+// Turns samples into sightings of frames, whatever the speed of play.
+//
+// Noise calls for as much smoothing as the signal can bear, but that depends on its speed, which
+// isn't known until it has been read. So several lanes read it at once, each with twice the
+// smoothing of the one before and half as many samples. Together they cost twice what the first
+// does, and there's no lock to lose when the speed changes.
+
+import ./counting { Time }
+import ./framer { Direction, Framer, Reading }
+import ./slicer { Slicer }
+
+// The last lane averages 256 samples, which suits a tenth of normal speed at 192 kHz.
+const lane_count = 8
+
+// A frame that was read, which may still be wrong. It covers the samples in `start..end`.
+pub data Sighting { time: Time, direction: Direction, start: Size, end: Size } where start < end
+
+type Lane { previous: F64 = 0.0, slicer: Slicer = Slicer(), framer: Framer = Framer() }
+
+pub type Scanner {
+  lanes: [Lane; lane_count],
+  pub readonly sample_count: Size = 0,
+  // This is the end of the last sighting.
+  pub readonly sighted_to: Size = 0,
+}
+
+pub fn Scanner.new() -> Scanner { Scanner { lanes: [Lane {}; lane_count] } }
+
+// Takes the next sample, and returns the frame that it completes, if any. A sample that isn't a
+// finite number is damage, and is heard as silence.
+pub fn Scanner.add(edit self, sample: F32) -> Sighting? {
+  @sample_count += 1
+
+  var level = if sample.is_finite() { F64(sample) } else { 0.0 }, found: Sighting? = none
+  for depth in 0..lane_count {
+    edit lane = @lanes[depth]
+    level = (level + replace(edit lane.previous, level)) / 2.0
+    if lane.slicer.add(level) is some(edge) {
+      reading = lane.framer.add_edge(max(edge, 0.0) * F64(1 << depth))
+      if found is none and reading is some(word) { found = @accept(word) }
+    }
+
+    // Every other level goes on to the next lane.
+    if (@sample_count >> depth) & 1 == 1 { break }
+  }
+
+  found
+}
+
+// The end of the audio counts as an edge, so this returns the frame that it completes, if any.
+pub fn Scanner.finish(edit self) -> Sighting? {
+  for depth in 0..lane_count {
+    reading = @lanes[depth].framer.add_edge(F64(@sample_count)) else continue
+    if @accept(reading) is some(sighting) { return sighting }
+  }
+
+  none
+}
+
+// Several lanes usually read the same word. The one with the least smoothing is both the first to
+// finish and the most exact, so the others are dropped here.
+fn Scanner.accept(edit self, reading: Reading) -> Sighting? {
+  var start = @nearest_sample(reading.start)
+  end = @nearest_sample(reading.end)
+
+  // Lanes disagree a little about the edge that two frames share, but by less than half a bit.
+  if (start - @sighted_to).abs() <= (end - start) / 160 { start = @sighted_to }
+  if not @sighted_to <= start < end { return none }
+
+  @sighted_to = end
+  Sighting { time: reading.time, direction: reading.direction, start, end }
+}
+
+fn Scanner.nearest_sample(self, position: F64) -> Size {
+  position.round().to_int_clamped(0, @sample_count)
+}

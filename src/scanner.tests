@@ -1,0 +1,46 @@
+import ./fixtures { at, audio_of, with_noise }
+
+const times = [at(1, 2, 3, 4), at(1, 2, 3, 5), at(23, 59, 59, 29)]
+
+fn scan(samples: [F32]) -> List<Sighting> {
+  var scanner = Scanner(), sightings = List<Sighting>()
+  for sample in samples {
+    if scanner.add(sample) is some(sighting) { sightings.push(sighting) }
+  }
+
+  if scanner.finish() is some(sighting) { sightings.push(sighting) }
+  sightings
+}
+
+test "each frame of a clean signal is sighted once, at its exact samples" {
+  half_cell = each(2, 3, 10, 12)
+  direction = each(Direction.all)
+  audio = audio_of(times, half_cell)
+  sightings = scan(if direction is :forward { audio } else { audio.reversed() })
+
+  length = 160 * half_cell
+  expect sightings == List.filled_by(3, i => Sighting {
+    time: times[if direction is :forward { i } else { 2 - i }],
+    direction,
+    start: i * length,
+    end: (i + 1) * length,
+  })
+}
+
+test "slow play is read through noise that's as strong as the signal" {
+  half_cell = each(50, 200)
+  sightings = scan(with_noise(audio_of(times, half_cell), 1.0, each(1, 2)))
+  expect sightings.map(sighting => sighting.time) == times
+  expect sightings[1].start == sightings[0].end
+  expect (sightings[1].start - 160 * half_cell).abs() < half_cell / 2
+}
+
+test "noise alone has no frames" (seed: Int) {
+  expect scan(with_noise(List.filled(5000, F32(0)), 1.0, seed)).is_empty()
+}
+
+test "samples that aren't finite spoil only their own frame" {
+  var audio = audio_of(times)
+  audio[2000..2100].fill(each(F32.nan(), F32.infinity(), -F32.infinity()))
+  expect scan(audio).map(sighting => sighting.time) == [times[0], times[2]]
+}
