@@ -1,7 +1,8 @@
 // Helpers that the tests share. They call none of the library's code.
 
 import random
-import ./counting { FrameNumber, Hour, Minute, Second, Time }
+import ./counting { FrameNumber, Hour, Minute, Rate, Second, Time }
+import ./timeline { Event, Frame }
 
 pub fn at(hours: Hour, minutes: Minute, seconds: Second, frames: FrameNumber) -> Time {
   Time { hours, minutes, seconds, frames }
@@ -53,4 +54,48 @@ pub fn audio_of(times: [Time], half_cell: Size = 10) -> List<F32> {
 pub fn with_noise(samples: [F32], strength: F64, seed: Int) -> List<F32> {
   var rng = random.new(seed)
   samples.map(sample => sample + F32(0.5 * strength * rng.normal()))
+}
+
+// Returns `count` times in a row, by counting on as a timecode generator does.
+pub fn times_from(first: Time, count: Size, rate: Rate) -> List<Time> {
+  per_second = match rate {
+    :fps24 => 24
+    :fps25 => 25
+    :fps30 | :fps2997_drop => 30
+  }
+
+  var times = List<Time>(), frames: Int = first.frames
+  var seconds = (first.hours * 60 + first.minutes) * 60 + first.seconds
+  is_drop_frame = rate is :fps2997_drop
+  while times.size < count {
+    is_dropped = is_drop_frame and frames < 2 and seconds % 60 == 0 and seconds % 600 != 0
+    if frames < per_second and not is_dropped {
+      time = at(seconds / 3600, seconds / 60 % 60, seconds % 60, frames)
+      times.push(Time { ..time, is_drop_frame })
+    }
+
+    frames += 1
+    if frames >= per_second { (frames, seconds) = (0, (seconds + 1) % 86_400) }
+  }
+
+  times
+}
+
+// Sums up events, as in "3 frames, gap 300..400, 25 frames".
+pub fn outline(events: [Event]) -> Text {
+  var parts = List<Text>()
+  for group in events.chunks_by(event => event is :frame(_)) {
+    for index, event in group {
+      match event {
+        :frame(_) => if index == 0 { parts.push(group.size.with_noun("frame", "frames")) }
+        :gap(gap) => parts.push("gap {gap.start}..{gap.end}")
+      }
+    }
+  }
+
+  parts.join(", ")
+}
+
+pub fn frames_in(events: [Event]) -> List<Frame> {
+  events.filter_map(event => if event is :frame(frame) { frame } else { none })
 }

@@ -5,15 +5,12 @@
 // smoothing of the one before and half as many samples. Together they cost twice what the first
 // does, and there's no lock to lose when the speed changes.
 
-import ./counting { Time }
-import ./framer { Direction, Framer, Reading }
+import ./framer { Framer, Reading }
+import ./sighting { Sighting }
 import ./slicer { Slicer }
 
 // The last lane averages 256 samples, which suits a tenth of normal speed at 192 kHz.
 const lane_count = 8
-
-// A frame that was read, which may still be wrong. It covers the samples in `start..end`.
-pub data Sighting { time: Time, direction: Direction, start: Size, end: Size } where start < end
 
 type Lane { previous: F64 = 0.0, slicer: Slicer = Slicer(), framer: Framer = Framer() }
 

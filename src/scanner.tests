@@ -1,4 +1,5 @@
 import ./fixtures { at, audio_of, with_noise }
+import ./framer { Direction }
 
 const times = [at(1, 2, 3, 4), at(1, 2, 3, 5), at(23, 59, 59, 29)]
 

@@ -1,0 +1,24 @@
+// Frames as they were read, and whether one carries on from another.
+
+import ./counting { Rate, Time }
+import ./framer { Direction }
+
+// A frame that was read, which may still be wrong. It covers the samples in `start..end`.
+pub data Sighting { time: Time, direction: Direction, start: Size, end: Size } where start < end
+
+// A word has no checksum, so only its neighbors can vouch for it. This many in a row are trusted.
+pub const min_run = 3
+
+// Returns whether `next` begins where this frame ends, and has the next number in their direction.
+pub fn Sighting.leads_to(self, next: Sighting, rate: Rate) -> Bool {
+  counts_on = match @direction {
+    :forward => @time.is_just_before(next.time, rate)
+    :reverse => next.time.is_just_before(@time, rate)
+  }
+
+  @end == next.start and @direction == next.direction and counts_on
+}
+
+pub fn Sighting.could_lead_to(self, next: Sighting) -> Bool {
+  Rate.all.any(rate => @leads_to(next, rate))
+}
