@@ -1,0 +1,118 @@
+// Generates timecode audio for the demo and the tests. It shares no code with the library.
+#pragma once
+
+#include <algorithm>
+#include <cmath>
+#include <functional>
+#include <random>
+#include <vector>
+
+#include "timecode_reader.hpp"
+
+namespace test_signal {
+
+using timecode::Time;
+
+struct Format {
+  timecode_Rate rate;
+  int numbers_per_second;
+  double frames_per_second;
+};
+
+inline constexpr Format film{timecode_Rate_fps24, 24, 24};
+inline constexpr Format pal{timecode_Rate_fps25, 25, 25};
+inline constexpr Format thirty{timecode_Rate_fps30, 30, 30};
+inline constexpr Format drop_frame{timecode_Rate_fps2997_drop, 30, 30000.0 / 1001};
+
+inline Time next_time(Time time, const Format &format) {
+  if (++time.frames < format.numbers_per_second) return time;
+  time.frames = 0;
+  if (++time.seconds < 60) return time;
+  time.seconds = 0;
+  time.minutes = (time.minutes + 1) % 60;
+  if (time.minutes == 0) time.hours = (time.hours + 1) % 24;
+  if (time.is_drop_frame && time.minutes % 10 != 0) time.frames = 2;
+  return time;
+}
+
+// What was recorded: each frame's time, and the 160 half cells of each.
+struct Tape {
+  Format format;
+  std::vector<Time> times = {};
+  std::vector<bool> half_cells = {};
+
+  // Adds frames that count on from the one given.
+  Tape &record(int hours, int minutes, int seconds, int frames, int count) {
+    Time time{hours, minutes, seconds, frames, format.rate == timecode_Rate_fps2997_drop};
+    for (int i = 0; i < count; i++, time = next_time(time, format)) record_frame(time);
+    return *this;
+  }
+
+  void record_frame(const Time &time) {
+    const int64_t digits[] = {time.frames % 10,  time.frames / 10 + (time.is_drop_frame ? 4 : 0),
+                              time.seconds % 10, time.seconds / 10,
+                              time.minutes % 10, time.minutes / 10,
+                              time.hours % 10,   time.hours / 10};
+    // The user bits keep changing, since a reader mustn't depend on them.
+    uint64_t data = (times.size() * 0x9E3779B97F4A7C15) & 0xF0F0F0F0F0F0F0F0;
+    for (int i = 0; i < 8; i++) data |= uint64_t(digits[i]) << (8 * i);
+
+    bool is_high = !half_cells.empty() && half_cells.back();
+    for (int bit = 0; bit < 80; bit++) {
+      bool is_one = bit < 64 ? (data >> bit) & 1 : "0011111111111101"[bit - 64] == '1';
+      half_cells.push_back(is_high = !is_high);
+      half_cells.push_back(is_high ^= is_one);
+    }
+    times.push_back(time);
+  }
+
+  // Returns the mean level between two places, which are in frames and less than a half cell apart.
+  double level_between(double a, double b) const {
+    double low = std::min(a, b) * 160, high = std::max(a, b) * 160;
+    auto level = [&](double at) { return half_cells[std::min(size_t(at), half_cells.size() - 1)] ? 1 : -1; };
+    double edge = std::floor(high);
+    if (edge <= low) return level(low);
+    return (level(low) * (edge - low) + level(high) * (high - edge)) / (high - low);
+  }
+};
+
+struct Audio {
+  int sample_rate;
+  std::vector<float> samples = {};
+  // The place on the tape, in frames, at the start of each sample and after the last.
+  std::vector<double> head = {};
+};
+
+// The signal's level before any damage.
+inline constexpr double level = 0.25;
+
+// Plays a tape until it runs out. `speed_at` takes the seconds so far, and is negative in reverse.
+inline Audio play(const Tape &tape, int sample_rate, std::function<double(double)> speed_at) {
+  Audio audio{sample_rate};
+  const double length = tape.times.size(), rounding = 1e-6;
+  audio.head.push_back(speed_at(0) < 0 ? length : 0);
+  while (true) {
+    double seconds = double(audio.samples.size()) / sample_rate, from = audio.head.back();
+    double to = from + speed_at(seconds) * tape.format.frames_per_second / sample_rate;
+    if (to < -rounding || to > length + rounding) return audio;
+    audio.samples.push_back(level * tape.level_between(std::max(from, 0.0), std::max(to, 0.0)));
+    audio.head.push_back(to);
+  }
+}
+
+inline Audio play(const Tape &tape, int sample_rate, double speed = 1) {
+  return play(tape, sample_rate, [=](double) { return speed; });
+}
+
+// Adds white noise that's this many decibels below the signal.
+inline void add_noise(Audio &audio, double decibels_below, unsigned seed = 1) {
+  std::mt19937 random(seed);
+  std::normal_distribution<double> noise(0, level * std::pow(10, -decibels_below / 20));
+  for (float &sample : audio.samples) sample += noise(random);
+}
+
+inline void silence(Audio &audio, size_t start, size_t end) {
+  std::fill(audio.samples.begin() + start, audio.samples.begin() + end, 0);
+}
+
+}  // namespace test_signal

@@ -1,0 +1,12 @@
+#!/bin/sh
+# Builds the library, and runs the C++ programs against it. It runs in the package's folder.
+set -eu
+
+stet build --lib c timecode.stet -o dist/c
+compile() {
+  c++ -std=c++17 -O2 -Wall -Wextra -Werror -Idist/c "hosts/cpp/$1.cpp" dist/c/libtimecode.a -o "dist/$1"
+}
+
+compile demo
+dist/demo > dist/demo.txt
+diff hosts/cpp/demo.txt dist/demo.txt
