@@ -89,6 +89,7 @@ pub fn outline(events: [Event]) -> Text {
       match event {
         :frame(_) => if index == 0 { parts.push(group.size.with_noun("frame", "frames")) }
         :gap(gap) => parts.push("gap {gap.start}..{gap.end}")
+        :jump(jump) => parts.push("jump at {jump.sample}")
       }
     }
   }

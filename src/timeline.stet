@@ -1,5 +1,6 @@
-// Writes the answer: the frames that are trusted, with a gap for all that lies between them.
+// Writes the answer: the frames that are trusted, and the gaps and jumps between them.
 
+import ./continuity { is_continuous }
 import ./counting { Rate, Time }
 import ./framer { Direction }
 import ./sighting { Sighting, min_run }
@@ -26,7 +27,11 @@ pub data Frame {
 // The samples from `start` up to `end` have no timecode that can be trusted.
 pub data Gap { start: Size, end: Size }
 
-pub type Event = frame(Frame) | gap(Gap)
+// The recording isn't continuous between the last frame, `from`, and the next one, `to`, which
+// starts at `sample`. If there's a gap between those two, it's reported first.
+pub data Jump { sample: Size, from: Time, to: Time }
+
+pub type Event = frame(Frame) | gap(Gap) | jump(Jump)
 
 pub type Timeline { sample_rate: SampleRate, pub readonly last: Frame? = none }
 
@@ -40,6 +45,7 @@ pub fn Timeline.add_run(edit self, run: [Sighting], rate: Rate?) -> List<Event> 
   require run.size >= min_run
 
   var events = @gap_up_to(run[0].start)
+  if @jump_to(run[0], rate) is some(jump) { events.push(:jump(jump)) }
   for sighting in run { events.push(@add_frame(sighting, rate)) }
   events
 }
@@ -49,6 +55,18 @@ pub fn Timeline.add_if_next(edit self, sighting: Sighting) -> Event? {
   last = try @last
   rate = try last.rate
   if last.sighting().leads_to(sighting, rate) { @add_frame(sighting, rate) } else { none }
+}
+
+// Returns the jump from the last frame to this one, or none if they could be one recording. Where
+// neither side has shown its rate, any rate will do.
+pub fn Timeline.jump_to(self, next: Sighting, next_rate: Rate?) -> Jump? {
+  last = try @last
+  for rate in Rate.all {
+    is_possible = (last.rate else rate) == rate and (next_rate else rate) == rate
+    if is_possible and is_continuous(last.sighting(), next, rate) { return none }
+  }
+
+  Jump { sample: next.start, from: last.time, to: next.time }
 }
 
 // Returns the gap between the last frame and this sample, if there is one.

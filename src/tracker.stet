@@ -32,13 +32,21 @@ pub fn Tracker.finish(take self, sample_count: Size) -> List<Event> {
 }
 
 fn Tracker.report_if_confirmed(edit self) -> List<Event> {
-  rate = rate_shown_by(@pending) else return []
+  rate = @rate_carried_over() else rate_shown_by(@pending) else return []
   run = counting_tail(@pending, rate)
   if run.size < min_run { return [] }
 
   events = @timeline.add_run(run, rate)
   @pending.clear()
   events
+}
+
+// Returns the last frame's rate if the pending frames carry on from it, as they do after a dropout.
+// After a jump the rate has to be learned again, since it may be another recording's.
+fn Tracker.rate_carried_over(self) -> Rate? {
+  rate = try (try @timeline.last).rate
+  run = counting_tail(@pending, rate)
+  if run.size >= min_run and @timeline.jump_to(run[0], rate) is none { rate } else { none }
 }
 
 // Reports what can be trusted of a run that broke off before it showed its rate.

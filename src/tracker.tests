@@ -1,6 +1,7 @@
 import ./counting { Time }
 import ./fixtures { at, drop_at, frames_in, outline, times_from }
 import ./framer { Direction }
+import ./timeline { Jump }
 
 // Returns back-to-back sightings of 100 samples each, so 2,500 samples a second is 25 frames.
 fn laid_out(times: [Time], start: Size = 0, direction: Direction = :forward) -> List<Sighting> {
@@ -71,4 +72,73 @@ test "once the rate is known, each frame is reported as it arrives" {
   var tracker = Tracker(2500)
   sightings = laid_out(times_from(at(1, 0, 0, 22), 7, :fps25))
   expect sightings.map(sighting => tracker.add(sighting).size) == [0, 0, 0, 0, 5, 1, 1]
+}
+
+test "one misread frame is a gap, and never a jump" (first: Time, rate: Rate, wrong: Time) {
+  var times = times_from(first, 80, rate)
+  index = each(35..45)
+  if times[index] == wrong { return }
+
+  times[index] = wrong
+  gap = "gap {index * 100}..{index * 100 + 100}"
+  expect outline(track(laid_out(times))) == "{index} frames, {gap}, {79 - index} frames"
+}
+
+test "a jump is reported once, when three frames confirm it" {
+  before = times_from(at(1, 0, 0, 0), 30, :fps25)
+  after = times_from(at(7, 0, 0, 10), 40, :fps25)
+  expect outline(track(laid_out(before + after[..2]))) == "30 frames, gap 3000..3200"
+  expect outline(track(laid_out(before + after[..3]))) == "30 frames, jump at 3000, 3 frames"
+
+  events = track(laid_out(before + after))
+  expect outline(events) == "30 frames, jump at 3000, 40 frames"
+  expect events[30] == :jump(Jump { sample: 3000, from: at(1, 0, 1, 4), to: at(7, 0, 0, 10) })
+}
+
+test "a single frame that's left out or repeated is a jump" (first: Time, rate: Rate) {
+  times = times_from(first, 82, rate)
+  edited = times[..40] + times[each(39, 41)..][..40]
+  events = track(laid_out(edited, 0, each(Direction.all)))
+  expect outline(events) == "40 frames, jump at 4000, 40 frames"
+}
+
+test "skipping two numbers is a jump where drop-frame counting doesn't" {
+  (rate, minute) = each((Rate.fps30, 0), (Rate.fps2997_drop, 9))
+  times = times_from(at(0, minute, 58, 0), 60, rate) + times_from(at(0, minute + 1, 0, 2), 40, rate)
+  expect outline(track(laid_out(times))) == "60 frames, jump at 6000, 40 frames"
+}
+
+test "a recording at another rate gets its own rate" {
+  times = times_from(at(1, 0, 0, 0), 30, :fps25) + times_from(at(2, 0, 0, 0), 60, :fps24)
+  events = track(laid_out(times))
+  expect outline(events) == "30 frames, jump at 3000, 60 frames"
+  expect frames_in(events)[30..].all(frame => frame.rate == :fps24)
+}
+
+test "a dropout is a jump only if the time on its far side doesn't fit" {
+  // The gap covers midnight, or a minute at which drop-frame counting skips.
+  times = times_from(at(23, each(58, 59), 58, 0), 100, each(Rate.all))
+  off_by = each(-1, 0, 1)
+  events = track(laid_out(times[..45]) + laid_out(times[65 + off_by..][..34], 6500))
+
+  jump = if off_by == 0 { "" } else { "jump at 6500, " }
+  expect outline(events) == "45 frames, gap 4500..6500, {jump}34 frames"
+}
+
+test "the rate carries over a dropout" {
+  times = times_from(at(1, 0, 0, 0), 40, :fps25)
+  frames = frames_in(track(laid_out(times[..30]) + laid_out(times[35..38], 3500)))
+  expect frames.size == 33 and frames.all(frame => frame.rate == :fps25)
+}
+
+test "turning around is a jump only if play couldn't have got there" {
+  times = times_from(at(1, 0, 0, 0), 60, :fps25)
+  forward = laid_out(times[..40])
+  expect outline(track(forward + laid_out(times[..40], 4000, :reverse))) == "80 frames"
+
+  turned = track(forward + laid_out(times[..42], 4400, :reverse))
+  expect outline(turned) == "40 frames, gap 4000..4400, 42 frames"
+
+  jumped = track(forward + laid_out(times[..50], 4400, :reverse))
+  expect outline(jumped) == "40 frames, gap 4000..4400, jump at 4400, 50 frames"
 }

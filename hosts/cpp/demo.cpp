@@ -8,10 +8,10 @@
 
 using timecode::to_string;
 
-// Noisy drop-frame timecode that slowly speeds up, has a dropout, and is then played back a way.
+// Noisy drop-frame timecode that slowly speeds up, has a dropout and an edit, and then plays backward.
 static test_signal::Audio make_recording() {
   using namespace test_signal;
-  Tape tape = Tape{drop_frame}.record(10, 0, 58, 0, 210);
+  Tape tape = Tape{drop_frame}.record(10, 0, 58, 0, 100).record(14, 30, 0, 0, 110);
   Audio audio = play(tape, 48000, [](double seconds) { return seconds < 6 ? 1 + seconds / 100 : -2; });
   audio.samples.resize(7 * 48000);
   silence(audio, 50000, 60000);
@@ -28,6 +28,10 @@ class Printer {
         if (first_ && first_->direction != event.frame.direction) end_stretch();
         if (!first_) first_ = event.frame;
         last_ = event.frame;
+      } else if (event.kind == timecode_Event_jump) {
+        end_stretch();
+        std::printf("%6" PRId64 "  jump from %s to %s\n", event.jump.sample,
+                    to_string(event.jump.from).c_str(), to_string(event.jump.to).c_str());
       } else {
         end_stretch();
         std::printf("%6" PRId64 "  gap of %" PRId64 " samples\n", event.gap.start,

@@ -1,0 +1,46 @@
+// Decides whether the timecode on both sides of a gap is one unbroken recording.
+
+import ./counting { Rate }
+import ./sighting { Sighting }
+
+// The speed in a gap is taken to lie between the speeds on either side, give or take this much.
+const drift_percent = 2
+
+// Returns whether play could have got from `before` to `after` in the samples between them.
+pub fn is_continuous(before: Sighting, after: Sighting, rate: Rate) -> Bool {
+  require before.end <= after.start
+
+  if not before.time.exists_at(rate) or not after.time.exists_at(rate) { return false }
+
+  gap = after.start - before.end
+  lengths = (before.end - before.start, after.end - after.start)
+  most = frames_in_gap(gap, min(lengths.0, lengths.1), 100 + drift_percent)
+
+  // Play that turned around may have done so anywhere in the gap.
+  fewest = if before.direction == after.direction {
+    frames_in_gap(gap, max(lengths.0, lengths.1), 100 - drift_percent)
+  } else {
+    -most
+  }
+
+  moved = place_at_start(after, rate) - place_at_end(before, rate)
+  played = if before.direction is :forward { moved } else { -moved }
+  (played - fewest).floor_mod(rate.frames_per_day) <= most - fewest
+}
+
+// Returns the nearest whole number of frames that a gap holds, at this percentage of a frame's
+// speed.
+fn frames_in_gap(gap: Size, frame_length: Size, percent: u8) -> i128 {
+  require frame_length > 0
+
+  (i128(gap) * percent + 50 * frame_length) / (100 * frame_length)
+}
+
+// A place counts frames from midnight. Frame n lies between places n and n + 1.
+fn place_at_start(sighting: Sighting, rate: Rate) -> Int {
+  sighting.time.position(rate) + Int(sighting.direction is :reverse)
+}
+
+fn place_at_end(sighting: Sighting, rate: Rate) -> Int {
+  sighting.time.position(rate) + Int(sighting.direction is :forward)
+}
