@@ -10,3 +10,6 @@ compile() {
 compile demo
 dist/demo > dist/demo.txt
 diff hosts/cpp/demo.txt dist/demo.txt
+
+compile reader_test
+dist/reader_test

@@ -111,6 +111,25 @@ inline void add_noise(Audio &audio, double decibels_below, unsigned seed = 1) {
   for (float &sample : audio.samples) sample += noise(random);
 }
 
+// Adds 50 Hz hum that's this many times as strong as the signal.
+inline void add_hum(Audio &audio, double strength) {
+  const double step = 2 * std::acos(-1.0) * 50 / audio.sample_rate;
+  for (size_t i = 0; i < audio.samples.size(); i++) audio.samples[i] += level * strength * std::sin(step * i);
+}
+
+// Both filters have one pole, as a cheap recorder's input does.
+inline void low_pass(Audio &audio, double hertz) {
+  const double pull = 1 - std::exp(-2 * std::acos(-1.0) * hertz / audio.sample_rate);
+  double smoothed = 0;
+  for (float &sample : audio.samples) sample = smoothed += (sample - smoothed) * pull;
+}
+
+inline void high_pass(Audio &audio, double hertz) {
+  Audio lows{audio.sample_rate, audio.samples};
+  low_pass(lows, hertz);
+  for (size_t i = 0; i < audio.samples.size(); i++) audio.samples[i] -= lows.samples[i];
+}
+
 inline void silence(Audio &audio, size_t start, size_t end) {
   std::fill(audio.samples.begin() + start, audio.samples.begin() + end, 0);
 }

@@ -1,0 +1,297 @@
+// Tests the built library on generated audio, against where the play head really was.
+#include <cstdio>
+#include <cstdlib>
+#include <string>
+
+#include "test_signal.hpp"
+#include "timecode_reader.hpp"
+
+using namespace test_signal;
+using timecode::Event;
+using timecode::Frame;
+using timecode::to_string;
+
+// Names the case that's running, for a failure's message.
+static std::string current_case;
+
+#define EXPECT(condition) ((condition) ? void() : fail(__LINE__, #condition))
+
+static void fail(int line, const char *condition) {
+  std::printf("reader_test.cpp:%d: failed: %s (%s)\n", line, condition, current_case.c_str());
+  std::exit(1);
+}
+
+template <typename... Numbers>
+static void name_case(const char *name, Numbers... numbers) {
+  current_case = name;
+  ((current_case += " " + std::to_string(numbers)), ...);
+}
+
+static std::vector<Event> read(const Audio &audio, std::function<size_t()> next_block_size) {
+  timecode::Reader reader(audio.sample_rate);
+  std::vector<Event> events;
+  for (size_t at = 0; at < audio.samples.size();) {
+    size_t size = std::min(next_block_size(), audio.samples.size() - at);
+    for (const Event &event : reader.feed(audio.samples.data() + at, size)) events.push_back(event);
+    at += size;
+  }
+  for (const Event &event : reader.finish()) events.push_back(event);
+  return events;
+}
+
+struct Found {
+  std::vector<Frame> frames;
+  std::vector<timecode_Gap> gaps;
+  std::vector<timecode_Jump> jumps;
+};
+
+// Returns how many samples lie between this one and the nearest true edge of a frame.
+static double error_at(int64_t sample, const Audio &audio, const Frame &frame) {
+  return std::abs(audio.head[sample] - std::round(audio.head[sample])) * (frame.end - frame.start);
+}
+
+static void expect_true_frame(const Frame &frame, const Tape &tape, const Audio &audio) {
+  EXPECT(to_string(frame.time) == to_string(tape.times.at(audio.head[(frame.start + frame.end) / 2])));
+  EXPECT((frame.direction == timecode_Direction_forward) == (audio.head[frame.start] < audio.head[frame.end]));
+  EXPECT(!frame.rate.is_some || frame.rate.value == tape.format.rate);
+
+  const double one_bit = (frame.end - frame.start) / 80.0;
+  EXPECT(error_at(frame.start, audio, frame) <= one_bit && error_at(frame.end, audio, frame) <= one_bit);
+}
+
+// Reads the audio, and checks what has to hold however damaged it is: each frame is true, and the
+// frames and gaps cover each sample once.
+static Found read_checked(const Tape &tape, const Audio &audio) {
+  Found found;
+  int64_t covered_to = 0;
+  for (const Event &event : read(audio, [] { return 4096; })) {
+    if (event.kind == timecode_Event_frame) {
+      EXPECT(event.frame.start == covered_to);
+      expect_true_frame(event.frame, tape, audio);
+      covered_to = event.frame.end;
+      found.frames.push_back(event.frame);
+    } else if (event.kind == timecode_Event_gap) {
+      EXPECT(event.gap.start == covered_to && event.gap.start < event.gap.end);
+      covered_to = event.gap.end;
+      found.gaps.push_back(event.gap);
+    } else {
+      EXPECT(event.jump.sample == covered_to);
+      found.jumps.push_back(event.jump);
+    }
+  }
+  EXPECT(covered_to == int64_t(audio.samples.size()));
+  return found;
+}
+
+static Found expect_every_frame(const Tape &tape, const Audio &audio) {
+  Found found = read_checked(tape, audio);
+  EXPECT(found.frames.size() == tape.times.size() && found.gaps.empty() && found.jumps.empty());
+  return found;
+}
+
+static void test_clean_audio_is_read_to_the_sample() {
+  for (const Format &format : {film, pal, thirty, drop_frame}) {
+    for (int sample_rate : {16000, 44100, 48000, 96000, 192000}) {
+      for (double speed : {1.0, -1.0}) {
+        name_case("clean", format.frames_per_second, sample_rate, speed);
+        Tape tape = Tape{format}.record(23, 58, 59, 0, 60);
+        Audio audio = play(tape, sample_rate, speed);
+        for (const Frame &frame : expect_every_frame(tape, audio).frames) {
+          EXPECT(error_at(frame.start, audio, frame) < (sample_rate <= 48000 ? 1 : 2));
+          EXPECT(frame.speed.is_some && std::abs(frame.speed.value - 1) < 0.002);
+        }
+      }
+    }
+  }
+}
+
+static void test_slow_and_fast_play() {
+  Tape tape = Tape{pal}.record(23, 59, 59, 10, 40);
+  for (double speed : {0.02, 0.1, 0.5, 2.0, 5.0, -0.1, -5.0}) {
+    name_case("speed", speed);
+    for (const Frame &frame : expect_every_frame(tape, play(tape, 48000, speed)).frames) {
+      EXPECT(frame.speed.is_some && std::abs(frame.speed.value / std::abs(speed) - 1) < 0.005);
+    }
+  }
+}
+
+static void test_drifting_speed_is_followed() {
+  Tape tape = Tape{drop_frame}.record(1, 0, 55, 0, 300);
+  for (double sign : {1, -1}) {
+    name_case("drift", sign);
+    auto speed_at = [](double seconds) { return 1.25 + 0.75 * std::sin(seconds); };
+    Audio audio = play(tape, 48000, [&](double seconds) { return sign * speed_at(seconds); });
+    add_noise(audio, 15);
+    for (const Frame &frame : expect_every_frame(tape, audio).frames) {
+      double true_speed = speed_at((frame.start + frame.end) / 2.0 / 48000);
+      EXPECT(frame.speed.is_some && std::abs(frame.speed.value / true_speed - 1) < 0.005);
+    }
+  }
+}
+
+static void test_a_poor_recording_loses_nothing() {
+  const std::function<void(Audio &)> flaws[] = {
+      [](Audio &audio) { add_noise(audio, 8); },
+      [](Audio &audio) { add_hum(audio, 1); },
+      [](Audio &audio) { low_pass(audio, 2000); },
+      [](Audio &audio) { high_pass(audio, 500), high_pass(audio, 500); },
+      [](Audio &audio) { for (float &sample : audio.samples) sample *= -1e-4; },
+      [](Audio &audio) { for (float &sample : audio.samples) sample = sample * 32768 + 4000; },
+  };
+  Tape tape = Tape{film}.record(9, 59, 58, 0, 100);
+  for (size_t i = 0; i < std::size(flaws); i++) {
+    for (double speed : {1.0, -1.0}) {
+      name_case("flaw", i, speed);
+      Audio audio = play(tape, 48000, speed);
+      flaws[i](audio);
+      expect_every_frame(tape, audio);
+    }
+  }
+}
+
+static void test_a_dropout_is_a_gap_and_no_jump() {
+  Tape tape = Tape{drop_frame}.record(1, 0, 57, 0, 240);
+  for (size_t length : {100, 5000, 150000}) {
+    for (double speed : {1.0, -1.0}) {
+      name_case("dropout", length, speed);
+      Audio audio = play(tape, 48000, speed);
+      const int64_t start = 100000, end = start + length, frame_length = 1602;
+      silence(audio, start, end);
+      add_noise(audio, 30);
+
+      Found found = read_checked(tape, audio);
+      EXPECT(found.gaps.size() == 1 && found.jumps.empty());
+      EXPECT(start - frame_length <= found.gaps[0].start && found.gaps[0].start <= start);
+      EXPECT(end <= found.gaps[0].end && found.gaps[0].end <= end + frame_length);
+    }
+  }
+}
+
+static void test_rocking_back_and_forth_is_no_jump() {
+  name_case("rocking");
+  Tape tape = Tape{pal}.record(5, 0, 0, 0, 150);
+  Found found = read_checked(tape, play(tape, 48000, [](double seconds) { return 0.4 + 1.5 * std::cos(seconds); }));
+  int turns = 0;
+  for (size_t i = 1; i < found.frames.size(); i++) turns += found.frames[i].direction != found.frames[i - 1].direction;
+  EXPECT(turns == 4 && found.jumps.empty());
+}
+
+static void test_an_edit_anywhere_in_a_frame_is_one_jump() {
+  Tape tape = Tape{pal}.record(1, 0, 0, 0, 200);
+  for (size_t cut = 50 * 1920; cut < 51 * 1920; cut += 37) {
+    name_case("edit", cut);
+    Audio audio = play(tape, 48000);
+    const size_t removed = 70 * 1920 + 700;
+    audio.samples.erase(audio.samples.begin() + cut, audio.samples.begin() + cut + removed);
+    audio.head.erase(audio.head.begin() + cut, audio.head.begin() + cut + removed);
+
+    Found found = read_checked(tape, audio);
+    EXPECT(found.jumps.size() == 1 && found.frames.size() >= 128);
+    EXPECT(std::abs(found.jumps[0].sample - int64_t(cut)) <= 1920);
+  }
+}
+
+// Adds bursts of silence, noise, inversion, clicks and bad numbers, and then filters and noise.
+static void damage_at_random(Audio &audio, std::mt19937 &random) {
+  std::uniform_real_distribution<double> unit;
+  if (random() % 3 == 0) low_pass(audio, 500 + 4000 * unit(random));
+  if (random() % 3 == 0) high_pass(audio, 2000 * unit(random));
+  add_noise(audio, 20 * unit(random), random());
+
+  for (int bursts = random() % 40; bursts > 0; bursts--) {
+    size_t start = random() % audio.samples.size(), length = std::pow(5000, unit(random));
+    int kind = random() % 5;
+    for (size_t i = start; i < std::min(start + length, audio.samples.size()); i++) {
+      const double damaged[] = {0, 2 * unit(random) - 1, -audio.samples[i], 1, NAN};
+      audio.samples[i] = damaged[kind];
+    }
+  }
+}
+
+static void test_damage_never_gives_a_wrong_time(int rounds) {
+  size_t recorded = 0, reported = 0;
+  for (int seed = 0; seed < rounds; seed++) {
+    name_case("damage", seed);
+    std::mt19937 random(seed);
+    const Format formats[] = {film, pal, thirty, drop_frame};
+    int hours = random() % 24, minutes = random() % 60, seconds = 50 + random() % 10;
+    Tape tape = Tape{formats[seed % 4]}.record(hours, minutes, seconds, 5, 100);
+    double speed = 0.5 + random() % 150 / 100.0;
+    Audio audio = play(tape, 48000, random() % 2 ? speed : -speed);
+    damage_at_random(audio, random);
+
+    Found found = read_checked(tape, audio);
+    EXPECT(found.jumps.empty());
+    recorded += tape.times.size();
+    reported += found.frames.size();
+  }
+  // The damage has to be neither so light that it tests nothing, nor an excuse to report nothing.
+  EXPECT(recorded / 3 < reported && reported < recorded * 9 / 10);
+}
+
+static std::string describe(const std::vector<Event> &events) {
+  std::string text;
+  for (const Event &event : events) {
+    char line[200];
+    if (event.kind == timecode_Event_frame) {
+      const Frame &frame = event.frame;
+      std::snprintf(line, sizeof line, "%s %d %lld %lld %a\n", to_string(frame.time).c_str(), frame.direction,
+                    (long long)frame.start, (long long)frame.end, frame.speed.is_some ? frame.speed.value : 0);
+    } else if (event.kind == timecode_Event_gap) {
+      std::snprintf(line, sizeof line, "gap %lld %lld\n", (long long)event.gap.start, (long long)event.gap.end);
+    } else {
+      std::snprintf(line, sizeof line, "jump %lld\n", (long long)event.jump.sample);
+    }
+    text += line;
+  }
+  return text;
+}
+
+static void test_blocks_make_no_difference() {
+  Tape tape = Tape{thirty}.record(1, 0, 0, 0, 70).record(2, 0, 0, 0, 70);
+  for (int seed = 0; seed < 10; seed++) {
+    name_case("blocks", seed);
+    std::mt19937 random(seed);
+    Audio audio = play(tape, 48000, seed % 2 ? 1.1 : -0.9);
+    damage_at_random(audio, random);
+
+    std::string whole = describe(read(audio, [&] { return audio.samples.size(); }));
+    EXPECT(describe(read(audio, [] { return 1; })) == whole);
+    EXPECT(describe(read(audio, [&] { return random() % 3 * (random() % 2000); })) == whole);
+  }
+}
+
+template <typename Error, typename Call>
+static bool throws(Call call) {
+  try {
+    call();
+  } catch (const Error &) {
+    return true;
+  }
+  return false;
+}
+
+static void test_misuse_is_an_exception() {
+  name_case("misuse");
+  EXPECT(throws<std::invalid_argument>([] { timecode::Reader reader(0); }));
+
+  timecode::Reader reader(48000);
+  EXPECT(reader.feed(nullptr, 0).empty() && reader.finish().empty());
+  EXPECT(throws<std::logic_error>([&] { reader.feed(nullptr, 0); }));
+  EXPECT(throws<std::logic_error>([&] { reader.finish(); }));
+}
+
+// An argument sets how many damaged recordings to try.
+int main(int argc, char **argv) {
+  test_clean_audio_is_read_to_the_sample();
+  test_slow_and_fast_play();
+  test_drifting_speed_is_followed();
+  test_a_poor_recording_loses_nothing();
+  test_a_dropout_is_a_gap_and_no_jump();
+  test_rocking_back_and_forth_is_no_jump();
+  test_an_edit_anywhere_in_a_frame_is_one_jump();
+  test_damage_never_gives_a_wrong_time(argc > 1 ? std::stoi(argv[1]) : 300);
+  test_blocks_make_no_difference();
+  test_misuse_is_an_exception();
+  std::puts("All tests passed.");
+}
