@@ -20,16 +20,31 @@ pub type Scanner {
   // This is the end of the last sighting.
   pub readonly sighted_to: Size = 0,
 }
+  claim @sighted_to <= @sample_count
 
 pub fn Scanner.new() -> Scanner { Scanner { lanes: [Lane {}; lane_count] } }
+
+// Sightings come in order, and never overlap.
+pub spec fn Scanner.has_moved_on(self, from: Int, found: Sighting?) -> Bool {
+  if found is some(sighting) {
+    from <= sighting.start and @sighted_to == sighting.end
+  } else {
+    @sighted_to == from
+  }
+}
 
 // Takes the next sample, and returns the frame that it completes, if any. A sample that isn't a
 // finite number is damage, and is heard as silence.
 pub fn Scanner.add(edit self, sample: F32) -> Sighting? {
+  claim @sample_count == old @sample_count + 1
+  claim @has_moved_on(old @sighted_to, result)
+
   @sample_count += 1
 
   var level = if sample.is_finite() { F64(sample) } else { 0.0 }, found: Sighting? = none
   for depth in 0..lane_count {
+    invariant @has_moved_on(old @sighted_to, found)
+
     edit lane = @lanes[depth]
     level = (level + replace(edit lane.previous, level)) / 2.0
     if lane.slicer.add(level) is some(edge) {
@@ -46,6 +61,9 @@ pub fn Scanner.add(edit self, sample: F32) -> Sighting? {
 
 // The end of the audio counts as an edge, so this returns the frame that it completes, if any.
 pub fn Scanner.finish(edit self) -> Sighting? {
+  claim @sample_count == old @sample_count
+  claim @has_moved_on(old @sighted_to, result)
+
   for depth in 0..lane_count {
     reading = @lanes[depth].framer.add_edge(F64(@sample_count)) else continue
     if @accept(reading) is some(sighting) { return sighting }

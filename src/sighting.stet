@@ -22,3 +22,9 @@ pub fn Sighting.leads_to(self, next: Sighting, rate: Rate) -> Bool {
 pub fn Sighting.could_lead_to(self, next: Sighting) -> Bool {
   Rate.all.any(rate => @leads_to(next, rate))
 }
+
+// The frames lie back to back, and none begins before `earliest`.
+pub spec fn is_run(frames: [Sighting], earliest: Int) -> Bool {
+  (every frame in frames { frame.start >= earliest })
+    and (every i in 1..frames.size { frames[i - 1].end == frames[i].start })
+}

@@ -1,22 +1,33 @@
 // Decides which sightings to trust, and learns the frame rate from their numbers.
 
 import ./counting { Rate }
-import ./sighting { Sighting, min_run }
+import ./rules { covers }
+import ./sighting { Sighting, is_run, min_run }
 import ./timeline { Event, SampleRate, Timeline }
 
 pub type Tracker {
-  timeline: Timeline,
+  pub readonly timeline: Timeline,
   // These lie back to back and count in order, but haven't shown their rate yet. A second has to
   // end among them before long, so there are never many more than 30.
   pending: List<Sighting> = [],
 }
+  claim is_run(@pending, @timeline.reported_to())
 
 pub fn Tracker.new(sample_rate: SampleRate) -> Tracker {
   Tracker { timeline: Timeline(sample_rate) }
 }
 
+// No sighting that it holds or has reported ends after this sample.
+pub spec fn Tracker.is_before(self, sample: Int) -> Bool {
+  @timeline.reported_to() <= sample and every sighting in @pending { sighting.end <= sample }
+}
+
 // Takes the next sighting, and returns the events that it settles.
 pub fn Tracker.add(edit self, sighting: Sighting) -> List<Event> {
+  proved require @is_before(sighting.start)
+  claim @is_before(sighting.end)
+  claim identical(@timeline.history, old @timeline.history + result)
+
   if @timeline.add_if_next(sighting) is some(event) { return [event] }
 
   is_new_run = @pending.last() is some(newest) and not newest.could_lead_to(sighting)
@@ -27,6 +38,9 @@ pub fn Tracker.add(edit self, sighting: Sighting) -> List<Event> {
 
 // Returns the events that are left when the audio ends after this many samples.
 pub fn Tracker.finish(take self, sample_count: Size) -> List<Event> {
+  proved require @is_before(sample_count)
+  claim covers(old @timeline.history + result, sample_count)
+
   events = @end_run()
   events + @timeline.gap_up_to(sample_count)
 }

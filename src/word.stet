@@ -22,6 +22,8 @@ const max_whole = 1.35
 // How far each bit pulls the expected cell toward its own length, so as to follow a drifting speed.
 const tracking = 0.125
 
+type Bit = u64 where it <= 1
+
 pub type Progress = unfinished | complete | broken
 
 // A word that's partly read. It's always read from bit 79 down to bit 0, whichever way the audio
@@ -52,7 +54,7 @@ pub fn Word.add(edit self, interval: F64) -> Progress {
   :unfinished
 }
 
-fn Word.add_bit(edit self, bit: u64, length: F64) -> Progress {
+fn Word.add_bit(edit self, bit: Bit, length: F64) -> Progress {
   if @bits_left == 0 or not min_whole * @cell < length < max_whole * @cell { return :broken }
   @cell += (length - @cell) * tracking
   @bits_left -= 1
