@@ -1,5 +1,7 @@
 // What a caller can rely on in a recording's events, for the claims. None of this is ever built.
 
+import ./counting { Rate, ticks_to }
+import ./sighting { Sighting }
 import ./timeline { Event }
 
 // A jump lies between two samples, and covers none.
@@ -19,12 +21,59 @@ spec fn end_of(event: Event) -> Int {
   }
 }
 
-// Each of the first `sample_count` samples is in exactly one frame or gap, in order.
-pub spec fn covers(events: [Event], sample_count: Int) -> Bool {
-  if events.is_empty() { return sample_count == 0 }
+// Each sample in `start..end` is in exactly one frame or gap, in order.
+pub spec fn covers(events: [Event], start: Int, end: Int) -> Bool {
+  if events.is_empty() { return start == end }
 
-  start_of(events[0]) == 0
-    and end_of(events[events.size - 1]) == sample_count
+  start_of(events[0]) == start
+    and end_of(events[events.size - 1]) == end
     and (every i in 1..events.size { start_of(events[i]) == end_of(events[i - 1]) })
     and (every event in events { event is :jump(_) or start_of(event) < end_of(event) })
+}
+
+// `b` is read right after `a`, in the same direction, and a clock at this rate counts from one to
+// the other.
+pub spec fn follows(a: Sighting, b: Sighting, rate: Rate) -> Bool {
+  counts_on = if a.direction is :forward {
+    ticks_to(a.time, b.time, rate)
+  } else {
+    ticks_to(b.time, a.time, rate)
+  }
+
+  a.end == b.start and a.direction == b.direction and counts_on
+}
+
+// The same, where the rate may be unknown, and then any will do.
+pub spec fn may_follow(a: Sighting, b: Sighting, rate: Rate?) -> Bool {
+  if rate is some(known) { return follows(a, b, known) }
+  follows(a, b, :fps24)
+    or follows(a, b, :fps25)
+    or follows(a, b, :fps30)
+    or follows(a, b, :fps2997_drop)
+}
+
+pub spec fn counts_in_order(run: [Sighting], rate: Rate?) -> Bool {
+  every i in 1..run.size { may_follow(run[i - 1], run[i], rate) }
+}
+
+// The events at `i` and `i + 1` are frames that count in order, at the rate that both report.
+pub spec fn is_pair(events: [Event], i: Int) -> Bool {
+  0 <= i < events.size - 1
+    and events[i] is :frame(a)
+    and events[i + 1] is :frame(b)
+    and a.rate == b.rate
+    and may_follow(a.sighting(), b.sighting(), a.rate)
+}
+
+pub spec fn is_triple(events: [Event], i: Int) -> Bool {
+  is_pair(events, i) and is_pair(events, i + 1)
+}
+
+// Each frame is one of three that lie back to back and count in order.
+pub spec fn vouches_for_frames(events: [Event]) -> Bool {
+  every i, event in events {
+    if event is :frame(_) {
+      is_triple(events, i - 2) or is_triple(events, i - 1) or is_triple(events, i)
+    }
+  }
 }

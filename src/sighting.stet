@@ -2,6 +2,7 @@
 
 import ./counting { Rate, Time }
 import ./framer { Direction }
+import ./rules { follows, may_follow }
 
 // A frame that was read, which may still be wrong. It covers the samples in `start..end`.
 pub data Sighting { time: Time, direction: Direction, start: Size, end: Size } where start < end
@@ -11,6 +12,8 @@ pub const min_run = 3
 
 // Returns whether `next` begins where this frame ends, and has the next number in their direction.
 pub fn Sighting.leads_to(self, next: Sighting, rate: Rate) -> Bool {
+  claim result == follows(self, next, rate)
+
   counts_on = match @direction {
     :forward => @time.is_just_before(next.time, rate)
     :reverse => next.time.is_just_before(@time, rate)
@@ -20,6 +23,8 @@ pub fn Sighting.leads_to(self, next: Sighting, rate: Rate) -> Bool {
 }
 
 pub fn Sighting.could_lead_to(self, next: Sighting) -> Bool {
+  claim result == may_follow(self, next, none)
+
   Rate.all.any(rate => @leads_to(next, rate))
 }
 

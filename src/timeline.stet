@@ -1,9 +1,10 @@
 // Writes the answer: the frames that are trusted, and the gaps and jumps between them.
 
+import ./appending { covers_more, pairs_stay, vouches_for_more }
 import ./continuity { is_continuous }
 import ./counting { Rate, Time }
 import ./framer { Direction }
-import ./rules { covers }
+import ./rules { counts_in_order, covers, is_pair, is_triple, vouches_for_frames }
 import ./sighting { Sighting, is_run, min_run }
 
 // Samples per second.
@@ -40,7 +41,13 @@ pub type Timeline {
   // Every event so far. Only the claims have this, so it takes no memory.
   pub readonly history: ProofOnly<List<Event>> = proof_only([]),
 }
-  claim covers(@history, @reported_to())
+  claim covers(@history, 0, @reported_to())
+  claim vouches_for_frames(@history)
+  claim if @last is some(frame) {
+    is_triple(@history, @history.size - 3) and identical(@history[@history.size - 1], :frame(frame))
+  } else {
+    @history.is_empty()
+  }
 
 pub fn Timeline.new(sample_rate: SampleRate) -> Timeline { Timeline { sample_rate } }
 
@@ -50,17 +57,31 @@ pub fn Timeline.reported_to(self) -> Size { @last?.end else 0 }
 // Reports a run of frames that vouch for each other.
 pub fn Timeline.add_run(edit self, run: [Sighting], rate: Rate?) -> List<Event> {
   require run.size >= min_run
-  proved require is_run(run, @reported_to())
+  proved require is_run(run, @reported_to()) and counts_in_order(run, rate)
   claim identical(@history, old @history + result)
   claim @reported_to() == run[run.size - 1].end
 
-  var events = @gap_up_to(run[0].start)
-  if @jump_to(run[0], rate) is some(jump) { events.push(:jump(jump)) }
-  frames = run.map(sighting => frame_of(sighting, rate, @sample_rate))
-  events.append(frames.map(frame => Event.frame(frame)))
+  breaks = @breaks_before(run[0], rate)
+  frames = frames_of(run, rate, @sample_rate)
+  proof covers_more(@history, breaks, @reported_to(), run[0].start)
+  proof covers_more(@history + breaks, frames, run[0].start, run[run.size - 1].end)
+  proof vouches_for_more(@history, breaks)
+  proof vouches_for_more(@history + breaks, frames)
+  proof pairs_stay(@history + breaks, frames)
 
-  @last = frames[frames.size - 1]
-  @history = proof_only(@history + events)
+  @last = frame_of(run[run.size - 1], rate, @sample_rate)
+  @history = proof_only(@history + breaks + frames)
+  breaks + frames
+}
+
+// Returns the gap and the jump that lie between the last frame and this one, where there are any.
+fn Timeline.breaks_before(self, next: Sighting, rate: Rate?) -> List<Event> {
+  proved require @reported_to() <= next.start
+  claim covers(result, @reported_to(), next.start)
+  claim every event in result { event is not :frame(_) }
+
+  var events = @gap_up_to(next.start)
+  if @jump_to(next, rate) is some(jump) { events.push(:jump(jump)) }
   events
 }
 
@@ -99,6 +120,19 @@ pub fn Timeline.jump_to(self, next: Sighting, next_rate: Rate?) -> Jump? {
 // Returns the gap between the last frame and this sample, if there is one.
 pub fn Timeline.gap_up_to(self, end: Size) -> List<Event> {
   if @reported_to() < end { [:gap(Gap { start: @reported_to(), end })] } else { [] }
+}
+
+fn frames_of(run: [Sighting], rate: Rate?, sample_rate: SampleRate) -> List<Event> {
+  proved require run.size >= min_run and is_run(run, 0) and counts_in_order(run, rate)
+  claim result.size == run.size
+  claim every i, event in result {
+    identical(event, :frame(frame_of(run[i], rate, sample_rate)))
+  }
+
+  claim every i in 0..result.size - 1 { is_pair(result, i) }
+  claim covers(result, run[0].start, run[run.size - 1].end) and vouches_for_frames(result)
+
+  run.map(sighting => Event.frame(frame_of(sighting, rate, sample_rate)))
 }
 
 fn frame_of(sighting: Sighting, rate: Rate?, sample_rate: SampleRate) -> Frame {

@@ -1,7 +1,7 @@
 // Decides which sightings to trust, and learns the frame rate from their numbers.
 
 import ./counting { Rate }
-import ./rules { covers }
+import ./rules { counts_in_order, covers, vouches_for_frames }
 import ./sighting { Sighting, is_run, min_run }
 import ./timeline { Event, SampleRate, Timeline }
 
@@ -11,7 +11,7 @@ pub type Tracker {
   // end among them before long, so there are never many more than 30.
   pending: List<Sighting> = [],
 }
-  claim is_run(@pending, @timeline.reported_to())
+  claim is_run(@pending, @timeline.reported_to()) and counts_in_order(@pending, none)
 
 pub fn Tracker.new(sample_rate: SampleRate) -> Tracker {
   Tracker { timeline: Timeline(sample_rate) }
@@ -39,7 +39,8 @@ pub fn Tracker.add(edit self, sighting: Sighting) -> List<Event> {
 // Returns the events that are left when the audio ends after this many samples.
 pub fn Tracker.finish(take self, sample_count: Size) -> List<Event> {
   proved require @is_before(sample_count)
-  claim covers(old @timeline.history + result, sample_count)
+  claim covers(old @timeline.history + result, 0, sample_count)
+  claim vouches_for_frames(old @timeline.history + result)
 
   events = @end_run()
   events + @timeline.gap_up_to(sample_count)
@@ -82,8 +83,16 @@ fn rate_shown_by(run: [Sighting]) -> Rate? {
 
 // Returns as many of the newest frames as count in order at this rate.
 fn counting_tail(run: [Sighting], rate: Rate) -> [Sighting] {
+  claim result.size <= run.size and result == run[run.size - result.size..]
+  claim counts_in_order(result, rate)
+
   var first = max(run.size - 1, 0)
-  while first > 0 and run[first - 1].leads_to(run[first], rate) { first -= 1 }
+  while first > 0 and run[first - 1].leads_to(run[first], rate) {
+    invariant counts_in_order(run[first..], rate)
+
+    first -= 1
+  }
+
   run[first..]
 }
 
