@@ -2,7 +2,7 @@
 
 must only panic explicitly
 
-import ./src/rules { covers, vouches_for_frames }
+import ./src/rules { keeps_the_rules }
 import ./src/scanner { Scanner }
 import ./src/timeline { Event, SampleRate }
 import ./src/tracker { Tracker }
@@ -40,8 +40,7 @@ export fn Reader.feed(edit self, samples: [F32]) -> List<Event> {
 
 // Ends the recording, and returns the rest of its events.
 export fn Reader.finish(take self) -> List<Event> {
-  claim covers((old self).history() + result, 0, old @scanner.sample_count)
-  claim vouches_for_frames((old self).history() + result)
+  claim keeps_the_rules((old self).history() + result, old @scanner.sample_count)
 
   events = if @scanner.finish() is some(sighting) { @tracker.add(sighting) } else { [] }
   events + @tracker.finish(@scanner.sample_count)

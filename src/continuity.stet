@@ -1,6 +1,7 @@
 // Decides whether the timecode on both sides of a gap is one unbroken recording.
 
 import ./counting { Rate }
+import ./rules { follows }
 import ./sighting { Sighting }
 
 // The speed in a gap is taken to lie between the speeds on either side, give or take this much.
@@ -9,6 +10,9 @@ const drift_percent = 2
 // Returns whether play could have got from `before` to `after` in the samples between them.
 pub fn is_continuous(before: Sighting, after: Sighting, rate: Rate) -> Bool {
   require before.end <= after.start
+  claim if before.end == after.start and before.direction == after.direction {
+    result == follows(before, after, rate)
+  }
 
   if not before.time.exists_at(rate) or not after.time.exists_at(rate) { return false }
 
@@ -32,6 +36,7 @@ pub fn is_continuous(before: Sighting, after: Sighting, rate: Rate) -> Bool {
 // speed.
 fn frames_in_gap(gap: Size, frame_length: Size, percent: u8) -> i128 {
   require frame_length > 0
+  claim if gap == 0 { result == 0 }
 
   (i128(gap) * percent + 50 * frame_length) / (100 * frame_length)
 }

@@ -4,6 +4,13 @@ import ./counting { Rate, ticks_to }
 import ./sighting { Sighting }
 import ./timeline { Event }
 
+pub spec fn keeps_the_rules(events: [Event], sample_count: Int) -> Bool {
+  covers(events, 0, sample_count)
+    and vouches_for_frames(events)
+    and confirms_jumps(events)
+    and marks_just_the_jumps(events)
+}
+
 // A jump lies between two samples, and covers none.
 spec fn start_of(event: Event) -> Int {
   match event {
@@ -75,5 +82,40 @@ pub spec fn vouches_for_frames(events: [Event]) -> Bool {
     if event is :frame(_) {
       is_triple(events, i - 2) or is_triple(events, i - 1) or is_triple(events, i)
     }
+  }
+}
+
+// Each jump is followed at once by three frames that count in order.
+pub spec fn confirms_jumps(events: [Event]) -> Bool {
+  every i, event in events {
+    if event is :jump(_) { is_triple(events, i + 1) }
+  }
+}
+
+// Wherever two frames meet in the same direction, a jump lies between them if they don't count in
+// order, and none does if they do.
+pub spec fn marks_just_the_jumps(events: [Event]) -> Bool {
+  (every i in 1..events.size { may_meet(events[i - 1], events[i]) })
+    and (every i in 2..events.size {
+      if events[i - 1] is :jump(_) { may_be_split(events[i - 2], events[i]) }
+    })
+}
+
+pub spec fn may_meet(first: Event, second: Event) -> Bool {
+  if first is :frame(a) and second is :frame(b) and a.direction == b.direction {
+    may_follow(a.sighting(), b.sighting(), a.rate)
+      and may_follow(a.sighting(), b.sighting(), b.rate)
+  } else {
+    true
+  }
+}
+
+// A change of rate is a jump, but no step of drop-frame counting ever is.
+pub spec fn may_be_split(first: Event, second: Event) -> Bool {
+  if first is :frame(a) and second is :frame(b) {
+    not follows(a.sighting(), b.sighting(), :fps2997_drop)
+      and not (a.rate == b.rate and may_follow(a.sighting(), b.sighting(), a.rate))
+  } else {
+    true
   }
 }

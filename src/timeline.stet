@@ -1,10 +1,15 @@
 // Writes the answer: the frames that are trusted, and the gaps and jumps between them.
 
-import ./appending { covers_more, pairs_stay, vouches_for_more }
+import ./appending {
+  confirms_more, covers_more, fits_between, marks_more, pairs_stay, vouches_for_more,
+}
 import ./continuity { is_continuous }
-import ./counting { Rate, Time }
+import ./counting { Rate, Time, is_label }
 import ./framer { Direction }
-import ./rules { counts_in_order, covers, is_pair, is_triple, vouches_for_frames }
+import ./rules {
+  confirms_jumps, counts_in_order, covers, is_pair, is_triple, marks_just_the_jumps,
+  vouches_for_frames,
+}
 import ./sighting { Sighting, is_run, min_run }
 
 // Samples per second.
@@ -43,6 +48,8 @@ pub type Timeline {
 }
   claim covers(@history, 0, @reported_to())
   claim vouches_for_frames(@history)
+  claim confirms_jumps(@history)
+  claim marks_just_the_jumps(@history)
   claim if @last is some(frame) {
     is_triple(@history, @history.size - 3) and identical(@history[@history.size - 1], :frame(frame))
   } else {
@@ -67,6 +74,8 @@ pub fn Timeline.add_run(edit self, run: [Sighting], rate: Rate?) -> List<Event> 
   proof covers_more(@history + breaks, frames, run[0].start, run[run.size - 1].end)
   proof vouches_for_more(@history, breaks)
   proof vouches_for_more(@history + breaks, frames)
+  proof confirms_more(@history, breaks, frames)
+  proof marks_more(@history, breaks, frames)
   proof pairs_stay(@history + breaks, frames)
 
   @last = frame_of(run[run.size - 1], rate, @sample_rate)
@@ -79,6 +88,14 @@ fn Timeline.breaks_before(self, next: Sighting, rate: Rate?) -> List<Event> {
   proved require @reported_to() <= next.start
   claim covers(result, @reported_to(), next.start)
   claim every event in result { event is not :frame(_) }
+  claim every i, event in result {
+    if event is :jump(_) { i == result.size - 1 }
+  }
+
+  claim if @last is some(last)
+      and (if rate is some(known) { is_label(next.time, known) } else { true }) {
+    fits_between(:frame(last), result, :frame(frame_of(next, rate, @sample_rate)))
+  }
 
   var events = @gap_up_to(next.start)
   if @jump_to(next, rate) is some(jump) { events.push(:jump(jump)) }
@@ -109,12 +126,12 @@ pub fn Timeline.jump_to(self, next: Sighting, next_rate: Rate?) -> Jump? {
   proved require @reported_to() <= next.start
 
   last = try @last
-  for rate in Rate.all {
+  fits = Rate.all.any(rate => {
     is_possible = (last.rate else rate) == rate and (next_rate else rate) == rate
-    if is_possible and is_continuous(last.sighting(), next, rate) { return none }
-  }
+    is_possible and is_continuous(last.sighting(), next, rate)
+  })
 
-  Jump { sample: next.start, from: last.time, to: next.time }
+  if fits { none } else { Jump { sample: next.start, from: last.time, to: next.time } }
 }
 
 // Returns the gap between the last frame and this sample, if there is one.

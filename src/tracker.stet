@@ -1,7 +1,7 @@
 // Decides which sightings to trust, and learns the frame rate from their numbers.
 
 import ./counting { Rate }
-import ./rules { counts_in_order, covers, vouches_for_frames }
+import ./rules { counts_in_order, follows, keeps_the_rules }
 import ./sighting { Sighting, is_run, min_run }
 import ./timeline { Event, SampleRate, Timeline }
 
@@ -26,6 +26,14 @@ pub spec fn Tracker.is_before(self, sample: Int) -> Bool {
 pub fn Tracker.add(edit self, sighting: Sighting) -> List<Event> {
   proved require @is_before(sighting.start)
   claim @is_before(sighting.end)
+
+  // The next number is never a break, even where drop-frame counting skips to it.
+  claim if old @timeline.last is some(last)
+      and last.rate is some(rate)
+      and follows(last.sighting(), sighting, rate) {
+    result is [:frame(frame)] and frame.sighting() == sighting
+  }
+
   claim identical(@timeline.history, old @timeline.history + result)
 
   if @timeline.add_if_next(sighting) is some(event) { return [event] }
@@ -39,8 +47,7 @@ pub fn Tracker.add(edit self, sighting: Sighting) -> List<Event> {
 // Returns the events that are left when the audio ends after this many samples.
 pub fn Tracker.finish(take self, sample_count: Size) -> List<Event> {
   proved require @is_before(sample_count)
-  claim covers(old @timeline.history + result, 0, sample_count)
-  claim vouches_for_frames(old @timeline.history + result)
+  claim keeps_the_rules(old @timeline.history + result, sample_count)
 
   events = @end_run()
   events + @timeline.gap_up_to(sample_count)
