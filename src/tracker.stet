@@ -7,8 +7,8 @@ import ./timeline { Event, SampleRate, Timeline }
 
 pub type Tracker {
   pub readonly timeline: Timeline,
-  // These lie back to back and count in order, but haven't shown their rate yet. A second has to
-  // end among them before long, so there are never many more than 30.
+  // These lie back to back and count in order, but their rate isn't settled yet. That takes two
+  // seconds, so there are never many more than 60.
   pending: List<Sighting> = [],
 }
   claim is_run(@pending, @timeline.reported_to()) and counts_in_order(@pending, none)
@@ -54,12 +54,37 @@ pub fn Tracker.finish(take self, sample_count: Size) -> List<Event> {
 }
 
 fn Tracker.report_if_confirmed(edit self) -> List<Event> {
-  rate = @rate_carried_over() else rate_shown_by(@pending) else return []
-  run = counting_tail(@pending, rate)
-  if run.size < min_run { return [] }
+  rate = @rate_carried_over() else settled_rate(@pending) else return []
+  @report_runs(rate)
+}
 
-  events = @timeline.add_run(run, rate)
-  @pending.clear()
+// Reports each run of pending frames that counts in order at this rate. If the newest run is too
+// short to trust, it stays pending.
+fn Tracker.report_runs(edit self, rate: Rate) -> List<Event> {
+  claim identical(@timeline.history, old @timeline.history + result)
+  claim if (old @pending).last() is some(newest) {
+    @is_before(newest.end)
+  } else {
+    identical(self, old self)
+  }
+
+  var events = List<Event>(), first = 0
+  for index in 0..@pending.size {
+    invariant first <= index
+      and counts_in_order(@pending[first..min(index + 1, @pending.size)], rate)
+    invariant is_run(@pending[first..], @timeline.reported_to())
+    invariant if index > 0 { @timeline.reported_to() <= @pending[index - 1].end }
+    invariant identical(@timeline.history, old @timeline.history + events)
+
+    is_newest = index + 1 == @pending.size
+    if not is_newest and @pending[index].leads_to(@pending[index + 1], rate) { continue }
+
+    run = @pending[first..index + 1]
+    if run.size >= min_run { events.append(@timeline.add_run(run, rate)) }
+    if run.size >= min_run or not is_newest { first = index + 1 }
+  }
+
+  @pending.remove_range(0, first)
   events
 }
 
@@ -71,21 +96,40 @@ fn Tracker.rate_carried_over(self) -> Rate? {
   if run.size >= min_run and @timeline.jump_to(run[0], rate) is none { rate } else { none }
 }
 
-// Reports what can be trusted of a run that broke off before it showed its rate.
+// Reports what can be trusted of frames that broke off before their rate was settled.
 fn Tracker.end_run(edit self) -> List<Event> {
-  pending = replace(edit @pending, [])
-  run = without_lone_ends(pending)
-  if run.size >= min_run { @timeline.add_run(run, none) } else { [] }
+  events = if rates_shown_by(@pending).first() is some(rate) {
+    @report_runs(rate)
+  } else {
+    run = without_lone_ends(@pending)
+    if run.size >= min_run { @timeline.add_run(run, none) } else { [] }
+  }
+
+  @pending.clear()
+  events
 }
 
-// Returns the rate that the newest frames show, by their drop-frame flag or by where a second ends.
-// That takes two frames on each side, since a 24 that's misread as 23 would pass for another rate.
-fn rate_shown_by(run: [Sighting]) -> Rate? {
+// Returns the rate that the drop-frame flag gives, or else the higher of two seconds' rates. One
+// second isn't enough, since a jump that cuts it short can make it pass for a lower rate.
+fn settled_rate(run: [Sighting]) -> Rate? {
   if (try run.last()).time.is_drop_frame { return :fps2997_drop }
 
-  [a, b, c, d] = run.last_items(4) else return none
-  if share_a_second(b, c) or not share_a_second(a, b) or not share_a_second(c, d) { return none }
-  Rate.all.first_where(rate => b.leads_to(c, rate))
+  shown = rates_shown_by(run)
+  if shown.size >= 2 { shown.max_by(rate => rate.numbers_per_second) } else { none }
+}
+
+// Returns the rate that's shown by the end of each second. That takes two frames on each side,
+// since a 24 that's misread as 23 would pass for another rate.
+fn rates_shown_by(run: [Sighting]) -> List<Rate> {
+  var rates = List<Rate>()
+  for end in 4..=run.size {
+    (a, b, c, d) = (run[end - 4], run[end - 3], run[end - 2], run[end - 1])
+    if share_a_second(a, b) and not share_a_second(b, c) and share_a_second(c, d) {
+      rates.append(Rate.all.filter(rate => b.leads_to(c, rate)))
+    }
+  }
+
+  rates
 }
 
 // Returns as many of the newest frames as count in order at this rate.

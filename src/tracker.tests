@@ -68,10 +68,10 @@ test "a misread number at the end of a second doesn't pass for another rate" {
   expect outline(track(laid_out(times, 0, :reverse))) == expected
 }
 
-test "once the rate is known, each frame is reported as it arrives" {
+test "once two seconds have ended, each frame is reported as it arrives" {
   var tracker = Tracker(2500)
-  sightings = laid_out(times_from(at(1, 0, 0, 22), 7, :fps25))
-  expect sightings.map(sighting => tracker.add(sighting).size) == [0, 0, 0, 0, 5, 1, 1]
+  sightings = laid_out(times_from(at(1, 0, 0, 22), 32, :fps25))
+  expect sightings.map(sighting => tracker.add(sighting).size) == List.filled(29, 0) + [30, 1, 1]
 }
 
 test "one misread frame is a gap, and never a jump" (first: Time, rate: Rate, wrong: Time) {
@@ -141,4 +141,16 @@ test "turning around is a jump only if play couldn't have got there" {
 
   jumped = track(forward + laid_out(times[..50], 4400, :reverse))
   expect outline(jumped) == "40 frames, gap 4000..4400, jump at 4400, 50 frames"
+}
+
+test "a jump that looks like the end of a shorter second is still a jump" {
+  // Frames are left out from 24 on, in the first or the second second, before the rate is known.
+  (rate, per_second) = each((Rate.fps25, 25), (Rate.fps30, 30))
+  second = each(0, 1)
+  kept = second * per_second + 24
+  times = times_from(at(1, 0, 0, 0), kept, rate) + times_from(at(1, 0, second + 1, 0), 70, rate)
+
+  events = track(laid_out(times))
+  expect outline(events) == "{kept} frames, jump at {kept * 100}, 70 frames"
+  expect frames_in(events).all(frame => frame.rate == rate)
 }
