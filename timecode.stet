@@ -8,7 +8,7 @@ import ./src/timeline { Event, SampleRate }
 import ./src/tracker { Tracker }
 
 // Reads the timecode in one channel of one recording.
-pub unique type Reader { scanner: Scanner, tracker: Tracker }
+pub type Reader { scanner: Scanner, tracker: Tracker }
   claim @tracker.is_before(@scanner.sighted_to)
 
 // Every event that this reader has returned.
@@ -25,17 +25,22 @@ export fn Reader.new(sample_rate: SampleRate) -> Reader {
 export fn Reader.feed(edit self, samples: [F32]) -> List<Event> {
   claim identical(@history(), (old self).history() + result)
   claim @scanner.sample_count == old @scanner.sample_count + samples.size
+  claim identical(self, after(old self, samples))
 
   var events = List<Event>()
   for index, sample in samples {
-    invariant @tracker.is_before(@scanner.sighted_to)
-    invariant identical(@tracker.timeline.history, (old self).history() + events)
+    invariant identical(@history(), (old self).history() + events)
+    invariant identical(self, after(old self, samples[..index]))
     invariant @scanner.sample_count == old @scanner.sample_count + index
 
-    if @scanner.add(sample) is some(sighting) { events.append(@tracker.add(sighting)) }
+    if @add(sample) is some(settled) { events.append(settled) }
   }
 
   events
+}
+
+inline fn Reader.add(edit self, sample: F32) -> List<Event>? {
+  @tracker.add(try @scanner.add(sample))
 }
 
 // Ends the recording, and returns the rest of its events.
@@ -44,4 +49,26 @@ export fn Reader.finish(take self) -> List<Event> {
 
   events = if @scanner.finish() is some(sighting) { @tracker.add(sighting) } else { [] }
   events + @tracker.finish(@scanner.sample_count)
+}
+
+// The rest is for the proof that blocks make no difference.
+
+fn after_one(take reader: Reader, sample: F32) -> Reader {
+  _ = reader.add(sample)
+  reader
+}
+
+// What a reader becomes if it's given these samples one at a time.
+spec fn after(reader: Reader, samples: [F32]) -> Reader {
+  last = samples.last() else return reader
+  after_one(after(reader, samples[..samples.size - 1]), last)
+}
+
+// Two blocks leave a reader just as one would, and that includes every event that it has returned.
+pub proof fn blocks_make_no_difference(reader: Reader, first: [F32], second: [F32]) {
+  claim identical(after(after(reader, first), second), after(reader, first + second))
+
+  if not second.is_empty() {
+    blocks_make_no_difference(reader, first, second[..second.size - 1])
+  }
 }

@@ -160,5 +160,9 @@ fn frame_of(sighting: Sighting, rate: Rate?, sample_rate: SampleRate) -> Frame {
 }
 
 pub fn Frame.sighting(self) -> Sighting {
+  // The rules see frames through this.
+  claim result.time == @time and result.direction == @direction
+  claim result.start == @start and result.end == @end
+
   Sighting { time: @time, direction: @direction, start: @start, end: @end }
 }
