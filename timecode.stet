@@ -29,9 +29,7 @@ export fn Reader.feed(edit self, samples: [F32]) -> List<Event> {
 
   var events = List<Event>()
   for index, sample in samples {
-    invariant identical(@history(), (old self).history() + events)
     invariant identical(self, after(old self, samples[..index]))
-    invariant @scanner.sample_count == old @scanner.sample_count + index
 
     if @add(sample) is some(settled) { events.append(settled) }
   }

@@ -1,31 +1,14 @@
 // Why the rules still hold when more events are added.
 
 import ./rules {
-  confirms_jumps, covers, is_pair, is_triple, marks_just_the_jumps, may_be_split, may_meet,
+  confirms_jumps, is_pair, is_triple, marks_just_the_jumps, may_be_split, may_meet,
   vouches_for_frames,
 }
 import ./timeline { Event }
 
-pub proof fn covers_more(before: [Event], after: [Event], middle: Int, end: Int) {
-  require covers(before, 0, middle), covers(after, middle, end)
-  claim covers(before + after, 0, end)
-}
-
-pub proof fn pairs_stay(before: [Event], after: [Event]) {
-  claim every i in 0..before.size {
-    if is_pair(before, i) { is_pair(before + after, i) }
-  }
-
-  claim every i in 0..after.size {
-    if is_pair(after, i) { is_pair(before + after, before.size + i) }
-  }
-}
-
 pub proof fn vouches_for_more(before: [Event], after: [Event]) {
   require vouches_for_frames(before), vouches_for_frames(after)
   claim vouches_for_frames(before + after)
-
-  pairs_stay(before, after)
 }
 
 pub proof fn confirms_more(before: [Event], breaks: [Event], frames: [Event]) {
@@ -36,9 +19,6 @@ pub proof fn confirms_more(before: [Event], breaks: [Event], frames: [Event]) {
   }
 
   claim confirms_jumps(before + breaks + frames)
-
-  pairs_stay(before, breaks)
-  pairs_stay(before + breaks, frames)
 }
 
 pub proof fn marks_more(before: [Event], breaks: [Event], frames: [Event]) {

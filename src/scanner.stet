@@ -43,8 +43,6 @@ pub fn Scanner.add(edit self, sample: F32) -> Sighting? {
 
   var level = if sample.is_finite() { F64(sample) } else { 0.0 }, found: Sighting? = none
   for depth in 0..lane_count {
-    invariant @has_moved_on(old @sighted_to, found)
-
     edit lane = @lanes[depth]
     level = (level + replace(edit lane.previous, level)) / 2.0
     if lane.slicer.add(level) is some(edge) {

@@ -1,8 +1,6 @@
 // Writes the answer: the frames that are trusted, and the gaps and jumps between them.
 
-import ./appending {
-  confirms_more, covers_more, fits_between, marks_more, pairs_stay, vouches_for_more,
-}
+import ./appending { confirms_more, fits_between, marks_more, vouches_for_more }
 import ./continuity { is_continuous }
 import ./counting { Rate, Time, is_label }
 import ./framer { Direction }
@@ -70,13 +68,9 @@ pub fn Timeline.add_run(edit self, run: [Sighting], rate: Rate?) -> List<Event> 
 
   breaks = @breaks_before(run[0], rate)
   frames = frames_of(run, rate, @sample_rate)
-  proof covers_more(@history, breaks, @reported_to(), run[0].start)
-  proof covers_more(@history + breaks, frames, run[0].start, run[run.size - 1].end)
-  proof vouches_for_more(@history, breaks)
   proof vouches_for_more(@history + breaks, frames)
   proof confirms_more(@history, breaks, frames)
   proof marks_more(@history, breaks, frames)
-  proof pairs_stay(@history + breaks, frames)
 
   @last = frame_of(run[run.size - 1], rate, @sample_rate)
   @history = proof_only(@history + breaks + frames)

@@ -73,8 +73,6 @@ fn Tracker.report_runs(edit self, rate: Rate) -> List<Event> {
     invariant first <= index
       and counts_in_order(@pending[first..min(index + 1, @pending.size)], rate)
     invariant is_run(@pending[first..], @timeline.reported_to())
-    invariant if index > 0 { @timeline.reported_to() <= @pending[index - 1].end }
-    invariant identical(@timeline.history, old @timeline.history + events)
 
     is_newest = index + 1 == @pending.size
     if not is_newest and @pending[index].leads_to(@pending[index + 1], rate) { continue }
@@ -138,11 +136,7 @@ fn counting_tail(run: [Sighting], rate: Rate) -> [Sighting] {
   claim counts_in_order(result, rate)
 
   var first = max(run.size - 1, 0)
-  while first > 0 and run[first - 1].leads_to(run[first], rate) {
-    invariant counts_in_order(run[first..], rate)
-
-    first -= 1
-  }
+  while first > 0 and run[first - 1].leads_to(run[first], rate) { first -= 1 }
 
   run[first..]
 }
