@@ -1,9 +1,9 @@
 # Notes
 
 ## Open questions about the spec
-- **The tool gives no frame rate, so what is speed measured against?** The rate is read from the numbering: the drop-frame flag, or the frame at which a second ends. 23.976 and non-drop 29.97 are numbered like 24 and 30, so they read as those rates at a speed of 0.999. A stretch that's too short to show its rate has no `rate` or `speed`, only its measured `frames_per_second`.
+- **The tool gives no frame rate, so what is speed measured against?** The rate is read from the numbering: the drop-frame flag, or the frame at which a second ends. 23.976 and non-drop 29.97 are numbered like 24 and 30, so they read as those rates at a speed of 0.999. A non-drop stretch that doesn't have two frames on each side of a second's end, and doesn't carry on from one that did, has no `rate` or `speed`, only its measured `frames_per_second`.
 - **Where does a frame begin in reverse play?** `start` is always its earliest sample in the audio. In reverse, the instant that its time names is therefore at `end`.
-- **How many frames confirm a jump?** Three in a row, counting the one that it lands on.
+- **How many frames confirm a jump?** Three in a row, counting the one that it lands on. In non-drop timecode it's then held with those frames until their rate is settled, or they end.
 
 ## Rules that must always hold
 1. I'm never given a wrong time. A frame is only reported as one of at least three that lie back to back and count in order.
@@ -12,3 +12,15 @@
 4. A real jump is reported, once, and only after the frames that follow it confirm it. One damaged frame is a gap and never a jump.
 5. The same audio gives the same answer, however it's split into blocks.
 6. No audio, however bad, crashes my tool.
+
+## Other rules
+- Across a gap, it's a jump if the time on the far side doesn't fit the gap's length. The speed in the gap is taken to lie between the speeds on either side, give or take 2%, to the nearest frame. So a smaller jump can hide in a long gap, and a pause or a wild change of speed in a gap is a jump.
+- Turning around isn't a jump, if play could have reached the new time. Nor is passing midnight. A change of frame rate is one.
+- Only the drop-frame flag makes skipped numbers legal. Without it they're a jump, and with it a frame that carries a skipped number is a gap.
+- The rate is settled by the ends of two seconds, and is learned again after a jump. A stretch with just one goes by that one, so a jump there from frame 23 or 24 to the next second passes for a lower rate.
+- While the rate is unknown, a frame that's alone in its second at either end of a stretch is a gap, since several numbers would fit there.
+- A frame needs the edge that closes it, so the last one before silence may be part of the gap. The start and the end of the audio count as edges.
+- A gap is reported when it's over, which is with the next trusted frame or at `finish`.
+- A sample that's NaN or infinite is heard as silence.
+- User bits, the parity bit and the other flags are ignored, and aren't reported.
+- In C++, a sample rate below 1 throws `std::invalid_argument`, and using a finished reader throws `std::logic_error`. Running out of memory inside the library aborts the process.
