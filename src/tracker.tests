@@ -125,6 +125,23 @@ test "a dropout is a jump only if the time on its far side doesn't fit" {
   expect outline(events) == "45 frames, gap 4500..6500, {jump}34 frames"
 }
 
+test "a jump either way is found across a gap of any length" {
+  // The gap is this many seconds long, and the time moves on by as much, by twice that, or back.
+  seconds = each(1, 100, 20_000)
+  multiple = each(1, 2, 0, -1)
+  second = 30_002 + multiple * seconds
+  before = times_from(at(8, 20, 0, 0), 50, :fps25)
+  after = times_from(at(second / 3600, second / 60 % 60, second % 60, 0), 50, :fps25)
+
+  direction = each(Direction.all)
+  (first, last) = if direction is :forward { (before, after) } else { (after, before) }
+  end = 5000 + seconds * 2500
+  events = track(laid_out(first, 0, direction) + laid_out(last, end, direction))
+
+  jump = if multiple == 1 { "" } else { "jump at {end}, " }
+  expect outline(events) == "50 frames, gap 5000..{end}, {jump}50 frames"
+}
+
 test "the rate carries over a dropout" {
   times = times_from(at(1, 0, 0, 0), 40, :fps25)
   frames = frames_in(track(laid_out(times[..30]) + laid_out(times[35..38], 3500)))

@@ -167,6 +167,45 @@ static void test_a_dropout_is_a_gap_and_no_jump() {
   }
 }
 
+static void test_a_dropout_in_drifting_play_is_no_jump() {
+  // The dropout lasts from 2 to 12 seconds. The last two drift only within it.
+  const std::function<double(double)> speeds[] = {
+      [](double seconds) { return 0.8 + 0.03 * seconds; },
+      [](double seconds) { return 1.3 - 0.03 * seconds; },
+      [](double seconds) { return 2 < seconds && seconds < 12 ? 1.015 : 1; },
+      [](double seconds) { return 2 < seconds && seconds < 12 ? 0.985 : 1; },
+  };
+  Tape tape = Tape{drop_frame}.record(1, 0, 52, 0, 480);
+  for (size_t i = 0; i < std::size(speeds); i++) {
+    for (double sign : {1, -1}) {
+      name_case("drifting dropout", i, sign);
+      Audio audio = play(tape, 48000, [&](double seconds) { return sign * speeds[i](seconds); });
+      silence(audio, 2 * 48000, 12 * 48000);
+
+      Found found = read_checked(tape, audio);
+      EXPECT(found.jumps.empty() && found.gaps.at(0).start <= 2 * 48000);
+      EXPECT(12 * 48000 <= found.gaps[0].end && found.gaps[0].end <= 12 * 48000 + 2000);
+    }
+  }
+}
+
+static void test_a_jump_is_found_across_a_long_dropout() {
+  // The tape's time jumps by this many minutes, in the middle of a minute of silence.
+  for (int minutes : {0, 1, -1, -2}) {
+    for (double speed : {1.0, -1.0}) {
+      name_case("long dropout", minutes, speed);
+      Tape tape = Tape{pal}.record(1, 10, 0, 0, 800).record(1, 10 + minutes, 32, 0, 800);
+      Audio audio = play(tape, 48000, speed);
+      silence(audio, 2 * 48000, 62 * 48000);
+
+      Found found = read_checked(tape, audio);
+      EXPECT(found.gaps.size() == 1 && found.frames.size() >= 98);
+      EXPECT(found.jumps.size() == (minutes == 0 ? 0 : 1));
+      EXPECT(minutes == 0 || found.jumps[0].sample == found.gaps[0].end);
+    }
+  }
+}
+
 static void test_rocking_back_and_forth_is_no_jump() {
   name_case("rocking");
   Tape tape = Tape{pal}.record(5, 0, 0, 0, 150);
@@ -288,6 +327,8 @@ int main(int argc, char **argv) {
   test_drifting_speed_is_followed();
   test_a_poor_recording_loses_nothing();
   test_a_dropout_is_a_gap_and_no_jump();
+  test_a_dropout_in_drifting_play_is_no_jump();
+  test_a_jump_is_found_across_a_long_dropout();
   test_rocking_back_and_forth_is_no_jump();
   test_an_edit_anywhere_in_a_frame_is_one_jump();
   test_damage_never_gives_a_wrong_time(argc > 1 ? std::stoi(argv[1]) : 300);
