@@ -149,6 +149,29 @@ static void test_a_poor_recording_loses_nothing() {
   }
 }
 
+// The longer a bit lasts, the more noise can be averaged out, but only by a lane that smooths
+// enough. These rows need ever smoother lanes, and the last needs the smoothest of all.
+static void test_long_bits_are_read_through_more_noise() {
+  const struct {
+    int sample_rate;
+    double speed, decibels_below;
+  } rows[] = {{96000, 1, 2},     {192000, 1, 0},     {48000, 0.1, -4},   {192000, 0.25, -6},
+              {48000, 0.04, -8}, {192000, 0.1, -10}, {48000, 0.02, -10}, {192000, 0.05, -14}};
+  Tape tape = Tape{pal}.record(1, 0, 0, 5, 30);
+  for (const auto &row : rows) {
+    for (double sign : {1, -1}) {
+      name_case("long bits", row.sample_rate, row.speed * sign, row.decibels_below);
+      Audio audio = play(tape, row.sample_rate, row.speed * sign);
+      add_noise(audio, row.decibels_below);
+
+      // Noise blurs the last edge, so a few samples after it may be a gap.
+      Found found = read_checked(tape, audio);
+      EXPECT(found.frames.size() == tape.times.size() && found.jumps.empty());
+      EXPECT(found.gaps.empty() || found.gaps[0].start == found.frames.back().end);
+    }
+  }
+}
+
 static void test_a_dropout_is_a_gap_and_no_jump() {
   Tape tape = Tape{drop_frame}.record(1, 0, 57, 0, 240);
   for (size_t length : {100, 5000, 150000}) {
@@ -326,6 +349,7 @@ int main(int argc, char **argv) {
   test_slow_and_fast_play();
   test_drifting_speed_is_followed();
   test_a_poor_recording_loses_nothing();
+  test_long_bits_are_read_through_more_noise();
   test_a_dropout_is_a_gap_and_no_jump();
   test_a_dropout_in_drifting_play_is_no_jump();
   test_a_jump_is_found_across_a_long_dropout();
