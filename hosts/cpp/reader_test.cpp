@@ -50,24 +50,27 @@ static double error_at(int64_t sample, const Audio &audio, const Frame &frame) {
   return std::abs(audio.head[sample] - std::round(audio.head[sample])) * (frame.end - frame.start);
 }
 
-static void expect_true_frame(const Frame &frame, const Tape &tape, const Audio &audio) {
+static void expect_true_frame(const Frame &frame, const Tape &tape, const Audio &audio, int64_t cut) {
   EXPECT(to_string(frame.time) == to_string(tape.times.at(audio.head[(frame.start + frame.end) / 2])));
   EXPECT((frame.direction == timecode_Direction_forward) == (audio.head[frame.start] < audio.head[frame.end]));
   EXPECT(!frame.rate.is_some || frame.rate.value == tape.format.rate);
 
+  // The bits beyond a cut can happen to complete a word, and then that edge has no true place.
   const double one_bit = (frame.end - frame.start) / 80.0;
-  EXPECT(error_at(frame.start, audio, frame) <= one_bit && error_at(frame.end, audio, frame) <= one_bit);
+  const int64_t middle = (frame.start + frame.end) / 2;
+  EXPECT(error_at(frame.start, audio, frame) <= one_bit || (frame.start < cut && cut <= middle));
+  EXPECT(error_at(frame.end, audio, frame) <= one_bit || (middle < cut && cut <= frame.end));
 }
 
 // Reads the audio, and checks what has to hold however damaged it is: each frame is true, and the
-// frames and gaps cover each sample once.
-static Found read_checked(const Tape &tape, const Audio &audio) {
+// frames and gaps cover each sample once. `cut` is the sample after an edit that may split a frame.
+static Found read_checked(const Tape &tape, const Audio &audio, int64_t cut = -1) {
   Found found;
   int64_t covered_to = 0;
   for (const Event &event : read(audio, [] { return 4096; })) {
     if (event.kind == timecode_Event_frame) {
       EXPECT(event.frame.start == covered_to);
-      expect_true_frame(event.frame, tape, audio);
+      expect_true_frame(event.frame, tape, audio, cut);
       covered_to = event.frame.end;
       found.frames.push_back(event.frame);
     } else if (event.kind == timecode_Event_gap) {
@@ -243,9 +246,7 @@ static void test_an_edit_anywhere_in_a_frame_is_one_jump() {
   for (size_t cut = 50 * 1920; cut < 51 * 1920; cut += 37) {
     name_case("edit", cut);
     Audio audio = play(tape, 48000);
-    const size_t removed = 70 * 1920 + 700;
-    audio.samples.erase(audio.samples.begin() + cut, audio.samples.begin() + cut + removed);
-    audio.head.erase(audio.head.begin() + cut, audio.head.begin() + cut + removed);
+    cut_out(audio, cut, cut + 70 * 1920 + 700);
 
     Found found = read_checked(tape, audio);
     EXPECT(found.jumps.size() == 1 && found.frames.size() >= 128);
@@ -289,6 +290,82 @@ static void test_damage_never_gives_a_wrong_time(int rounds) {
   }
   // The damage has to be neither so light that it tests nothing, nor an excuse to report nothing.
   EXPECT(recorded / 3 < reported && reported < recorded * 9 / 10);
+}
+
+// Two takes, of which the first has this many frames.
+struct Splice {
+  Tape tape;
+  size_t first_take;
+  // A small jump is of 1 to 3 frames either way, and a large one is of at least a minute.
+  bool is_small;
+};
+
+static Splice splice_at_random(const Format &format, std::mt19937 &random) {
+  int hours = random() % 24, minutes = random() % 60, seconds = 50 + random() % 10;
+  const std::vector<Time> times = Tape{format}.record(hours, minutes, seconds, 5, 200).times;
+  Splice splice{Tape{format}, 30 + random() % 60, random() % 2 == 0};
+
+  const int steps[] = {-3, -2, -1, 1, 2, 3};
+  Time next = times[splice.first_take + steps[random() % 6]];
+  if (!splice.is_small) {
+    int minute = (hours * 60 + minutes + 3 + random() % 1434) % 1440;
+    next = {minute / 60, minute % 60, int(random() % 60), int(2 + random() % 22), next.is_drop_frame};
+  }
+
+  // NOTES.md lets a jump from frame 23 or 24 to the next second pass for a lower rate.
+  const Time last = times[splice.first_take - 1];
+  const bool may_pass = splice.is_small && (last.frames == 23 || last.frames == 24) && next.frames == 0;
+  if (may_pass) return splice_at_random(format, random);
+
+  splice.tape.record(hours, minutes, seconds, 5, splice.first_take);
+  splice.tape.record(next.hours, next.minutes, next.seconds, next.frames, 60);
+  return splice;
+}
+
+static void test_a_jump_among_damage_is_reported_once(int rounds) {
+  int met = 0, across_gaps = 0, small = 0;
+  for (int seed = 0; seed < rounds; seed++) {
+    name_case("jump among damage", seed);
+    std::mt19937 random(seed);
+    const Format formats[] = {film, pal, thirty, drop_frame};
+    const Splice splice = splice_at_random(formats[seed % 4], random);
+    const double speed = 0.5 + random() % 150 / 100.0;
+    const bool is_forward = random() % 2;
+    Audio audio = play(splice.tape, 48000, is_forward ? speed : -speed);
+    auto is_before_join = [&](double head) { return (head < splice.first_take) == is_forward; };
+
+    // Some joins are in the middle of a frame, and some are in a dropout.
+    const size_t join = std::partition_point(audio.head.begin(), audio.head.end(), is_before_join) - audio.head.begin();
+    const size_t start = join - random() % 4000, end = join + random() % 4000;
+    const int kind = random() % 3;
+    if (kind == 0) silence(audio, start, end);
+    const bool is_cut = kind == 1 && !splice.is_small;
+    if (is_cut) cut_out(audio, start, end);
+    damage_at_random(audio, random);
+
+    Found found = read_checked(splice.tape, audio, is_cut ? int64_t(start) : -1);
+    auto after = std::partition_point(found.frames.begin(), found.frames.end(), [&](const Frame &frame) {
+      return is_before_join(audio.head[(frame.start + frame.end) / 2]);
+    });
+    if (after == found.frames.begin() || after == found.frames.end()) {
+      EXPECT(found.jumps.empty());
+      continue;
+    }
+
+    // NOTES.md lets a small jump hide in a long gap, or in one where neither side has a rate.
+    const Frame &from = after[-1], &to = after[0];
+    const bool is_short = to.start - from.end <= 20 * (to.end - to.start);
+    const bool may_hide = splice.is_small && !(is_short && (from.rate.is_some || to.rate.is_some));
+    if (may_hide && found.jumps.empty()) continue;
+
+    EXPECT(found.jumps.size() == 1 && found.jumps[0].sample == to.start);
+    EXPECT(to_string(found.jumps[0].from) == to_string(from.time));
+    EXPECT(to_string(found.jumps[0].to) == to_string(to.time));
+    (from.end == to.start ? met : across_gaps)++;
+    small += splice.is_small;
+  }
+  // Enough jumps of each kind have to survive the damage.
+  EXPECT(met > rounds / 20 && across_gaps > rounds / 4 && small > rounds / 4);
 }
 
 static std::string describe(const std::vector<Event> &events) {
@@ -345,6 +422,7 @@ static void test_misuse_is_an_exception() {
 
 // An argument sets how many damaged recordings to try.
 int main(int argc, char **argv) {
+  const int rounds = argc > 1 ? std::stoi(argv[1]) : 300;
   test_clean_audio_is_read_to_the_sample();
   test_slow_and_fast_play();
   test_drifting_speed_is_followed();
@@ -355,7 +433,8 @@ int main(int argc, char **argv) {
   test_a_jump_is_found_across_a_long_dropout();
   test_rocking_back_and_forth_is_no_jump();
   test_an_edit_anywhere_in_a_frame_is_one_jump();
-  test_damage_never_gives_a_wrong_time(argc > 1 ? std::stoi(argv[1]) : 300);
+  test_damage_never_gives_a_wrong_time(rounds);
+  test_a_jump_among_damage_is_reported_once(rounds);
   test_blocks_make_no_difference();
   test_misuse_is_an_exception();
   std::puts("All tests passed.");

@@ -134,4 +134,10 @@ inline void silence(Audio &audio, size_t start, size_t end) {
   std::fill(audio.samples.begin() + start, audio.samples.begin() + end, 0);
 }
 
+// Takes samples out, as an edit does.
+inline void cut_out(Audio &audio, size_t start, size_t end) {
+  audio.samples.erase(audio.samples.begin() + start, audio.samples.begin() + end);
+  audio.head.erase(audio.head.begin() + start, audio.head.begin() + end);
+}
+
 }  // namespace test_signal
