@@ -99,7 +99,7 @@ fn Tracker.end_run(edit self) -> List<Event> {
   events = if rates_shown_by(@pending).first() is some(rate) {
     @report_runs(rate)
   } else {
-    run = without_lone_ends(@pending)
+    run = without_doubtful_ends(@pending)
     if run.size >= min_run { @timeline.add_run(run, none) } else { [] }
   }
 
@@ -141,14 +141,20 @@ fn counting_tail(run: [Sighting], rate: Rate) -> [Sighting] {
   run[first..]
 }
 
-// Leaves out a first or last frame that's alone in its second. Until the rate is known, several
-// numbers would fit there, so nothing vouches for the one that was read.
-fn without_lone_ends(run: [Sighting]) -> [Sighting] {
+// Leaves out a first or last frame that its one neighbor can't vouch for.
+fn without_doubtful_ends(run: [Sighting]) -> [Sighting] {
   if run.size < min_run { return run }
 
-  first = if share_a_second(run[0], run[1]) { 0 } else { 1 }
-  end = if share_a_second(run[run.size - 2], run[run.size - 1]) { run.size } else { run.size - 1 }
+  first = if is_in_doubt(run[0], run[1]) { 1 } else { 0 }
+  end = if is_in_doubt(run[run.size - 1], run[run.size - 2]) { run.size - 1 } else { run.size }
   run[first..end]
+}
+
+// Until the rate is known, several numbers would fit wherever a second may end. So a frame is in
+// doubt if it's alone in its second, or if it comes after 23 or 24, where a 0 could have been.
+fn is_in_doubt(frame: Sighting, neighbor: Sighting) -> Bool {
+  not share_a_second(frame, neighbor)
+    or (neighbor.time.frames is 23 | 24 and frame.time.frames > neighbor.time.frames)
 }
 
 fn share_a_second(a: Sighting, b: Sighting) -> Bool { a.time.has_same_second(b.time) }

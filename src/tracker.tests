@@ -171,3 +171,48 @@ test "a jump that looks like the end of a shorter second is still a jump" {
   expect outline(events) == "{kept} frames, jump at {kept * 100}, 70 frames"
   expect frames_in(events).all(frame => frame.rate == rate)
 }
+
+test "one misread frame is never reported or a jump, wherever it is in a stretch" {
+  set_time_limit(120s)
+
+  // Each stretch ends near the end of a second, at a minute where drop-frame counting skips. The
+  // frame is misread as every number in the seconds on both sides of that.
+  rate = each(Rate.all)
+  direction = each(Direction.all)
+  truth = times_from(at(1, 0, 59, 17), 24, rate)
+  for first in 0..14 {
+    for count in 3..=7 {
+      for index in 0..count {
+        for number in 0..60 {
+          times = truth[first..first + count]
+          wrong = if number < 30 { at(1, 0, 59, number) } else { at(1, 1, 0, number - 30) }
+          var misread = copy times
+          misread[index] = Time { ..wrong, is_drop_frame: rate is :fps2997_drop }
+
+          true_sightings = laid_out(times, 0, direction)
+          for event in track(laid_out(misread, 0, direction)) {
+            expect event is not :jump(_)
+            if event is :frame(frame) {
+              expect frame.sighting() == true_sightings[frame.start / 100]
+              expect (frame.rate else rate) == rate
+            }
+          }
+        }
+      }
+    }
+  }
+}
+
+test "a 0 that's misread as one more frame of the second before is a gap" {
+  (rate, extra) = each((Rate.fps24, 24), (Rate.fps25, 25))
+  var times = times_from(at(1, 0, 0, extra - 5), 40, rate)
+  times[5] = at(1, 0, 0, extra)
+  expect outline(track(laid_out(times))) == "5 frames, gap 500..600, 34 frames"
+  expect outline(track(laid_out(times, 0, :reverse))) == "34 frames, gap 3400..3500, 5 frames"
+}
+
+test "three frames within a second are trusted, unless the latest is 24 or 25" {
+  latest = each(2..30)
+  sightings = laid_out(times_from(at(1, 0, 0, latest - 2), 3, :fps30), 0, each(Direction.all))
+  expect outline(track(sightings)) == if latest is 24 | 25 { "gap 0..300" } else { "3 frames" }
+}
