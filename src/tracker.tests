@@ -216,3 +216,75 @@ test "three frames within a second are trusted, unless the latest is 24 or 25" {
   sightings = laid_out(times_from(at(1, 0, 0, latest - 2), 3, :fps30), 0, each(Direction.all))
   expect outline(track(sightings)) == if latest is 24 | 25 { "gap 0..300" } else { "3 frames" }
 }
+
+// What ends a stretch of well-read frames. An edit starts another take, in a later hour.
+type Mishap = dropout(u8) | misread(Time) | edit_to(Time, Rate)
+data Stretch { count: Int, mishap: Mishap } where 1 <= count <= 70
+type Stretches = List<Stretch> where it.size <= 8
+
+// One frame's worth of tape, and what was read there.
+data Slot { time: Time, rate: Rate, take_number: Int, read_as: Time? }
+
+fn Slot.is_well_read(self) -> Bool { @read_as == @time }
+
+fn tape_of(first: Time, first_rate: Rate, stretches: [Stretch]) -> List<Slot> {
+  var tape = List<Slot>(), next = first, rate = first_rate, take_number = 0
+  for stretch in stretches {
+    lost = match stretch.mishap {
+      :dropout(count) => Int(count)
+      :misread(_) => 1
+      :edit_to(_, _) => 0
+    }
+
+    times = times_from(next, stretch.count + lost + 1, rate)
+    misread = if stretch.mishap is :misread(wrong) { wrong } else { none }
+    for index, time in times[..times.size - 1] {
+      read_as = if index < stretch.count { time } else { misread }
+      tape.push(Slot { time, rate, take_number, read_as })
+    }
+
+    next = times[times.size - 1]
+    if stretch.mishap is :edit_to(time, new_rate) {
+      take_number += 1
+      (next, rate) = (Time { ..time, hours: (first.hours + 2 * take_number) % 24 }, new_rate)
+    }
+  }
+
+  tape
+}
+
+test "any mix of dropouts, misread frames and edits gives the true frames and jumps" (
+  first: Time,
+  rate: Rate,
+  stretches: Stretches,
+  direction: Direction,
+) {
+  var tape = tape_of(first, rate, stretches), sightings = List<Sighting>()
+  if direction is :reverse { tape.reverse() }
+  for index, slot in tape {
+    if slot.read_as is some(time) { sightings.extend(laid_out([time], index * 100, direction)) }
+  }
+
+  events = track(sightings)
+  frames = frames_in(events)
+  var jumps = List<Event>()
+  for index, frame in frames {
+    slot = tape[frame.start / 100]
+    expect frame.time == slot.time and (frame.rate else slot.rate) == slot.rate
+
+    last = frames.get(index - 1) else continue
+    if tape[last.start / 100].take_number != slot.take_number {
+      jumps.push(:jump(Jump { sample: frame.start, from: last.time, to: frame.time }))
+    }
+  }
+
+  expect events.filter(event => event is :jump(_)) == jumps
+
+  // Damage is no excuse to lose a frame that has two good ones on each side.
+  for index in 2..tape.size - 2 {
+    around = tape[index - 2..index + 3]
+    if around.all(slot => slot.is_well_read() and slot.take_number == around[0].take_number) {
+      expect frames.any(frame => frame.start == index * 100)
+    }
+  }
+}
