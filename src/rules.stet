@@ -2,13 +2,15 @@
 
 import ./counting { Rate, ticks_to }
 import ./sighting { Sighting }
-import ./timeline { Event }
+import ./timeline { Event, Frame }
 
 pub spec fn keeps_the_rules(events: [Event], sample_count: Int) -> Bool {
   covers(events, 0, sample_count)
     and vouches_for_frames(events)
     and confirms_jumps(events)
     and marks_just_the_jumps(events)
+    and keeps_gaps_whole(events)
+    and names_both_sides(events)
 }
 
 // A jump lies between two samples, and covers none.
@@ -89,6 +91,29 @@ pub spec fn vouches_for_frames(events: [Event]) -> Bool {
 pub spec fn confirms_jumps(events: [Event]) -> Bool {
   every i, event in events {
     if event is :jump(_) { is_triple(events, i + 1) }
+  }
+}
+
+// One gap never follows another.
+pub spec fn keeps_gaps_whole(events: [Event]) -> Bool {
+  every i in 1..events.size { not (events[i - 1] is :gap(_) and events[i] is :gap(_)) }
+}
+
+// The frame just before the event at `i`, or just before a gap that's there.
+pub spec fn frame_before(events: [Event], i: Int) -> Frame? {
+  at = if events.get(i - 1) is some(:gap(_)) { i - 2 } else { i - 1 }
+  if events.get(at) is some(:frame(frame)) { frame } else { none }
+}
+
+// Each jump has a frame on both sides of it, and its `from` and `to` are their times.
+pub spec fn names_both_sides(events: [Event]) -> Bool {
+  every i, event in events {
+    if event is :jump(jump) {
+      frame_before(events, i) is some(from)
+        and events.get(i + 1) is some(:frame(to))
+        and jump.from == from.time
+        and jump.to == to.time
+    }
   }
 }
 

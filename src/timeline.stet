@@ -1,12 +1,14 @@
 // Writes the answer: the frames that are trusted, and the gaps and jumps between them.
 
-import ./appending { confirms_more, fits_between, marks_more, vouches_for_more }
+import ./appending {
+  confirms_more, fits_between, leads_up_to, marks_more, names_more, vouches_for_more,
+}
 import ./continuity { is_continuous }
 import ./counting { Rate, Time, is_label }
 import ./framer { Direction }
 import ./rules {
   confirms_jumps, counts_in_order, covers, is_pair, is_triple, marks_just_the_jumps,
-  vouches_for_frames,
+  keeps_gaps_whole, names_both_sides, vouches_for_frames,
 }
 import ./sighting { Sighting, is_run, min_run }
 
@@ -48,6 +50,8 @@ pub type Timeline {
   claim vouches_for_frames(@history)
   claim confirms_jumps(@history)
   claim marks_just_the_jumps(@history)
+  claim keeps_gaps_whole(@history)
+  claim names_both_sides(@history)
   claim if @last is some(frame) {
     is_triple(@history, @history.size - 3) and identical(@history[@history.size - 1], :frame(frame))
   } else {
@@ -71,6 +75,7 @@ pub fn Timeline.add_run(edit self, run: [Sighting], rate: Rate?) -> List<Event> 
   proof vouches_for_more(@history + breaks, frames)
   proof confirms_more(@history, breaks, frames)
   proof marks_more(@history, breaks, frames)
+  proof names_more(@history, breaks, frames)
 
   @last = frame_of(run[run.size - 1], rate, @sample_rate)
   @history = proof_only(@history + breaks + frames)
@@ -86,6 +91,7 @@ fn Timeline.breaks_before(self, next: Sighting, rate: Rate?) -> List<Event> {
     if event is :jump(_) { i == result.size - 1 }
   }
 
+  claim leads_up_to(@last, result, frame_of(next, rate, @sample_rate))
   claim if @last is some(last)
       and (if rate is some(known) { is_label(next.time, known) } else { true }) {
     fits_between(:frame(last), result, :frame(frame_of(next, rate, @sample_rate)))
