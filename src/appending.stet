@@ -1,9 +1,12 @@
 // Why the rules still hold when more events are added.
 
+import ./counting { Rate }
 import ./rules {
-  confirms_jumps, is_pair, is_triple, marks_just_the_jumps, may_be_split, may_meet,
-  keeps_gaps_whole, names_both_sides, vouches_for_frames,
+  covers, keeps_the_rules, arrives, could_be_one_recording, could_play_on, follows, has_time_for,
+  judges_every_break, confirms_jumps, is_pair, is_triple, marks_just_the_jumps, may_be_split,
+  may_meet, keeps_gaps_whole, names_both_sides, vouches_for_frames,
 }
+import ./sighting { Sighting }
 import ./timeline { Event, Frame }
 
 pub proof fn vouches_for_more(before: [Event], after: [Event]) {
@@ -45,12 +48,67 @@ pub proof fn names_more(before: [Event], breaks: [Event], frames: [Event]) {
   claim keeps_gaps_whole(before + breaks + frames), names_both_sides(before + breaks + frames)
 }
 
-// The breaks are at most a gap and then a jump, which names the frames on either side.
+pub proof fn judges_more(before: [Event], breaks: [Event], frames: [Event]) {
+  require judges_every_break(before)
+  require every event in frames { event is :frame(_) }
+  require every i in 0..frames.size - 1 { is_pair(frames, i) }
+  require frames.first() is some(:frame(next)) and match before.last() {
+    none => leads_up_to(none, breaks, next)
+    some(:frame(last)) => leads_up_to(last, breaks, next)
+    else => false
+  }
+
+  claim judges_every_break(before + breaks + frames)
+
+  prove every i in 1..frames.size {
+    frames[i - 1] is :frame(a) and frames[i] is :frame(b) and could_be_one_recording(a, b)
+  } by {
+    pair_is_one_recording(frames, i - 1)
+  }
+}
+
+proof fn pair_is_one_recording(events: [Event], i: Int) {
+  require is_pair(events, i)
+  claim events[i] is :frame(a) and events[i + 1] is :frame(b) and could_be_one_recording(a, b)
+
+  if events[i] is :frame(a) and events[i + 1] is :frame(b) {
+    next_plays_on(a.sighting(), b.sighting(), :fps24)
+    next_plays_on(a.sighting(), b.sighting(), :fps25)
+    next_plays_on(a.sighting(), b.sighting(), :fps30)
+    next_plays_on(a.sighting(), b.sighting(), :fps2997_drop)
+  }
+}
+
+pub proof fn next_plays_on(a: Sighting, b: Sighting, rate: Rate) {
+  claim if follows(a, b, rate) { could_play_on(a, b, rate) }
+
+  prove if follows(a, b, rate) { has_time_for(a, b, 0) and arrives(a, b, 0, rate) }
+}
+
+pub proof fn may_end_in_a_gap(before: [Event], gaps: [Event], start: Int, end: Int) {
+  require keeps_the_rules(before, start), before.last() is not some(:gap(_))
+  require gaps is [] | [:gap(_)], covers(gaps, start, end)
+  claim keeps_the_rules(before + gaps, end)
+
+  prove covers(before + gaps, 0, end)
+  prove vouches_for_frames(before + gaps)
+  prove confirms_jumps(before + gaps)
+  prove marks_just_the_jumps(before + gaps)
+  prove keeps_gaps_whole(before + gaps)
+  prove names_both_sides(before + gaps)
+  prove judges_every_break(before + gaps)
+}
+
+// The breaks are at most a gap and then a jump. The jump is there if the frames on either side
+// couldn't be one recording, and it names them.
 pub spec fn leads_up_to(last: Frame?, breaks: [Event], next: Frame) -> Bool {
   match breaks {
-    [] | [:gap(_)] => true
+    [] | [:gap(_)] => if last is some(from) { could_be_one_recording(from, next) } else { true }
     [:jump(jump)] | [:gap(_), :jump(jump)] => {
-      last is some(from) and jump.from == from.time and jump.to == next.time
+      last is some(from)
+        and jump.from == from.time
+        and jump.to == next.time
+        and not could_be_one_recording(from, next)
     }
     else => false
   }

@@ -1,7 +1,7 @@
 // Decides whether the timecode on both sides of a gap is one unbroken recording.
 
 import ./counting { Rate }
-import ./rules { follows }
+import ./rules { arrives, could_play_on, follows, has_time_for }
 import ./sighting { Sighting }
 
 // The speed in a gap is taken to lie between the speeds on either side, give or take this much.
@@ -10,6 +10,7 @@ const drift_percent = 2
 // Returns whether play could have got from `before` to `after` in the samples between them.
 pub fn is_continuous(before: Sighting, after: Sighting, rate: Rate) -> Bool {
   require before.end <= after.start
+  claim result == could_play_on(before, after, rate)
   claim if before.end == after.start and before.direction == after.direction {
     result == follows(before, after, rate)
   }
@@ -29,6 +30,14 @@ pub fn is_continuous(before: Sighting, after: Sighting, rate: Rate) -> Bool {
 
   moved = place_at_start(after, rate) - place_at_end(before, rate)
   played = if before.direction is :forward { moved } else { -moved }
+
+  // Times repeat each day, so this is the least move from `fewest` up that would arrive.
+  spec least = fewest + (played - fewest).floor_mod(rate.frames_per_day)
+  prove every count: Int {
+    has_time_for(before, after, count) == (fewest <= count <= most)
+  }
+
+  prove arrives(before, after, least, rate)
   (played - fewest).floor_mod(rate.frames_per_day) <= most - fewest
 }
 

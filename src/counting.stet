@@ -90,3 +90,17 @@ pub spec fn ticks_to(a: Time, b: Time, rate: Rate) -> Bool {
     and b.minutes == (if ends_hour { 0 } else if ends_minute { a.minutes + 1 } else { a.minutes })
     and b.hours == (if ends_hour { (a.hours + 1) % 24 } else { a.hours })
 }
+
+// Whether a timecode clock that shows `a` shows `b` this many frames later, or if that's negative,
+// earlier. It counts by `position`, which `counts_each_tick` holds to the standard.
+pub spec fn is_later_by(a: Time, b: Time, count: Int, rate: Rate) -> Bool {
+  (b.position(rate) - a.position(rate) - count).floor_mod(rate.frames_per_day) == 0
+}
+
+pub proof fn counts_each_tick(a: Time, b: Time, c: Time, count: Int, rate: Rate) {
+  require is_label(a, rate), is_label(b, rate), is_label(c, rate)
+  claim is_later_by(a, b, 0, rate) == (a == b)
+  claim if ticks_to(b, c, rate) {
+    is_later_by(a, b, count, rate) == is_later_by(a, c, count + 1, rate)
+  }
+}

@@ -1,6 +1,6 @@
 // What a caller can rely on in a recording's events, for the claims. None of this is ever built.
 
-import ./counting { Rate, ticks_to }
+import ./counting { Rate, is_label, is_later_by, ticks_to }
 import ./sighting { Sighting }
 import ./timeline { Event, Frame }
 
@@ -11,6 +11,7 @@ pub spec fn keeps_the_rules(events: [Event], sample_count: Int) -> Bool {
     and marks_just_the_jumps(events)
     and keeps_gaps_whole(events)
     and names_both_sides(events)
+    and judges_every_break(events)
 }
 
 // A jump lies between two samples, and covers none.
@@ -114,6 +115,65 @@ pub spec fn names_both_sides(events: [Event]) -> Bool {
         and jump.from == from.time
         and jump.to == to.time
     }
+  }
+}
+
+// Between one frame and the next, whether or not there's a gap or a turn, there's a jump exactly if
+// they couldn't be one recording.
+pub spec fn judges_every_break(events: [Event]) -> Bool {
+  every i, event in events {
+    if frame_before(events, i) is some(last) {
+      (if event is :frame(next) { could_be_one_recording(last, next) })
+        and (if event is :jump(_) and events.get(i + 1) is some(:frame(next)) {
+          not could_be_one_recording(last, next)
+        })
+    }
+  }
+}
+
+// Play could have got from one to the other, at a rate that neither of them rules out.
+pub spec fn could_be_one_recording(a: Frame, b: Frame) -> Bool {
+  could_share(a, b, :fps24)
+    or could_share(a, b, :fps25)
+    or could_share(a, b, :fps30)
+    or could_share(a, b, :fps2997_drop)
+}
+
+spec fn could_share(a: Frame, b: Frame, rate: Rate) -> Bool {
+  (a.rate is none or a.rate == rate)
+    and (b.rate is none or b.rate == rate)
+    and could_play_on(a.sighting(), b.sighting(), rate)
+}
+
+// Play could have got from `a` to `b` in the samples between them, which is NOTES.md's rule.
+pub spec fn could_play_on(a: Sighting, b: Sighting, rate: Rate) -> Bool {
+  is_label(a.time, rate)
+    and is_label(b.time, rate)
+    and any moved: Int { has_time_for(a, b, moved) and arrives(a, b, moved, rate) }
+}
+
+// The gap gives play the time to move on by this many frames. It goes no faster than 102% of the
+// faster side, and no slower than 98% of the slower, to the nearest frame. But play that turns
+// around may go as far back as it could have gone on.
+pub spec fn has_time_for(a: Sighting, b: Sighting, moved: Int) -> Bool {
+  gap = b.start - a.end
+  shorter = min(a.end - a.start, b.end - b.start)
+  longer = max(a.end - a.start, b.end - b.start)
+  if a.direction == b.direction {
+    (100 * moved - 50) * shorter <= 102 * gap and (100 * moved + 50) * longer > 98 * gap
+  } else {
+    (100 * moved.abs() - 50) * shorter <= 102 * gap
+  }
+}
+
+// Play that leaves `a` and moves on by this many frames comes to `b`. If it moves by none, that's
+// the next frame, or after a turn, the same frame again.
+pub spec fn arrives(a: Sighting, b: Sighting, moved: Int, rate: Rate) -> Bool {
+  count = if a.direction == b.direction { moved + 1 } else { moved }
+  if a.direction is :forward {
+    is_later_by(a.time, b.time, count, rate)
+  } else {
+    is_later_by(b.time, a.time, count, rate)
   }
 }
 

@@ -1,14 +1,15 @@
 // Writes the answer: the frames that are trusted, and the gaps and jumps between them.
 
 import ./appending {
-  confirms_more, fits_between, leads_up_to, marks_more, names_more, vouches_for_more,
+  confirms_more, fits_between, judges_more, leads_up_to, marks_more, names_more, next_plays_on,
+  vouches_for_more,
 }
 import ./continuity { is_continuous }
 import ./counting { Rate, Time, is_label }
 import ./framer { Direction }
 import ./rules {
   confirms_jumps, counts_in_order, covers, is_pair, is_triple, marks_just_the_jumps,
-  keeps_gaps_whole, names_both_sides, vouches_for_frames,
+  judges_every_break, keeps_gaps_whole, names_both_sides, vouches_for_frames,
 }
 import ./sighting { Sighting, is_run, min_run }
 
@@ -52,6 +53,7 @@ pub type Timeline {
   claim marks_just_the_jumps(@history)
   claim keeps_gaps_whole(@history)
   claim names_both_sides(@history)
+  claim judges_every_break(@history)
   claim if @last is some(frame) {
     is_triple(@history, @history.size - 3) and identical(@history[@history.size - 1], :frame(frame))
   } else {
@@ -76,6 +78,7 @@ pub fn Timeline.add_run(edit self, run: [Sighting], rate: Rate?) -> List<Event> 
   proof confirms_more(@history, breaks, frames)
   proof marks_more(@history, breaks, frames)
   proof names_more(@history, breaks, frames)
+  proof judges_more(@history, breaks, frames)
 
   @last = frame_of(run[run.size - 1], rate, @sample_rate)
   @history = proof_only(@history + breaks + frames)
@@ -113,6 +116,7 @@ pub fn Timeline.add_if_next(edit self, sighting: Sighting) -> Event? {
   last = try @last
   rate = try last.rate
   if not last.sighting().leads_to(sighting, rate) { return none }
+  proof next_plays_on(last.sighting(), sighting, rate)
 
   frame = frame_of(sighting, rate, @sample_rate)
   @last = frame

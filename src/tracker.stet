@@ -1,5 +1,6 @@
 // Decides which sightings to trust, and learns the frame rate from their numbers.
 
+import ./appending { may_end_in_a_gap }
 import ./counting { Rate }
 import ./rules { counts_in_order, follows, keeps_the_rules }
 import ./sighting { Sighting, is_run, min_run }
@@ -50,7 +51,11 @@ pub fn Tracker.finish(take self, sample_count: Size) -> List<Event> {
   claim keeps_the_rules(old @timeline.history + result, sample_count)
 
   events = @end_run()
-  events + @timeline.gap_up_to(sample_count)
+  gaps = @timeline.gap_up_to(sample_count)
+
+  // Without this, the proof takes most of a minute.
+  proof may_end_in_a_gap(@timeline.history, gaps, @timeline.reported_to(), sample_count)
+  events + gaps
 }
 
 fn Tracker.report_if_confirmed(edit self) -> List<Event> {
