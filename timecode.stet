@@ -3,7 +3,7 @@
 must only panic explicitly
 
 import ./src/rules { keeps_the_rules }
-import ./src/scanner { Scanner }
+import ./src/scanner { Scanner, too_many_samples }
 import ./src/timeline { Event, SampleRate }
 import ./src/tracker { Tracker }
 
@@ -16,6 +16,7 @@ spec fn Reader.history(self) -> [Event] { @tracker.timeline.history }
 
 export fn Reader.new(sample_rate: SampleRate) -> Reader {
   claim result.history().is_empty() and result.scanner.sample_count == 0
+  claim never panics
 
   Reader { scanner: Scanner(), tracker: Tracker(sample_rate) }
 }
@@ -26,6 +27,8 @@ export fn Reader.feed(edit self, samples: [F32]) -> List<Event> {
   claim identical(@history(), (old self).history() + result)
   claim @scanner.sample_count == old @scanner.sample_count + samples.size
   claim identical(self, after(old self, samples))
+  claim never panics except [too_many_samples]
+  claim terminates
 
   var events = List<Event>()
   for index, sample in samples {
@@ -44,6 +47,8 @@ inline fn Reader.add(edit self, sample: F32) -> List<Event>? {
 // Ends the recording, and returns the rest of its events.
 export fn Reader.finish(take self) -> List<Event> {
   claim keeps_the_rules((old self).history() + result, old @scanner.sample_count)
+  claim never panics
+  claim terminates
 
   events = if @scanner.finish() is some(sighting) { @tracker.add(sighting) } else { [] }
   events + @tracker.finish(@scanner.sample_count)

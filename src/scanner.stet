@@ -39,7 +39,7 @@ pub fn Scanner.add(edit self, sample: F32) -> Sighting? {
   claim @sample_count == old @sample_count + 1
   claim @has_moved_on(old @sighted_to, result)
 
-  @sample_count += 1
+  @sample_count = Size.of(@sample_count + 1) else too_many_samples()
 
   var level = if sample.is_finite() { F64(sample) } else { 0.0 }, found: Sighting? = none
   for depth in 0..lane_count {
@@ -56,6 +56,9 @@ pub fn Scanner.add(edit self, sample: F32) -> Sighting? {
 
   found
 }
+
+// This is the library's only panic. At 192 kHz, it takes over 10,000 years of audio.
+pub fn too_many_samples() -> never { panic("a recording has more than 2^56 samples") }
 
 // The end of the audio counts as an edge, so this returns the frame that it completes, if any.
 pub fn Scanner.finish(edit self) -> Sighting? {
