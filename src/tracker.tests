@@ -156,6 +156,12 @@ test "turning around is a jump only if play couldn't have got there" {
   turned = track(forward + laid_out(times[..42], 4400, :reverse))
   expect outline(turned) == "40 frames, gap 4000..4400, 42 frames"
 
+  rewound = track(forward + laid_out(times[..36], 4400, :reverse))
+  expect outline(rewound) == "40 frames, gap 4000..4400, 36 frames"
+
+  too_far_back = track(forward + laid_out(times[..35], 4400, :reverse))
+  expect outline(too_far_back) == "40 frames, gap 4000..4400, jump at 4400, 35 frames"
+
   jumped = track(forward + laid_out(times[..50], 4400, :reverse))
   expect outline(jumped) == "40 frames, gap 4000..4400, jump at 4400, 50 frames"
 }
@@ -286,5 +292,52 @@ test "any mix of dropouts, misread frames and edits gives the true frames and ju
     if around.all(slot => slot.is_well_read() and slot.take_number == around[0].take_number) {
       expect frames.any(frame => frame.start == index * 100)
     }
+  }
+}
+
+test "drop-frame speed is measured against 29.97, and other pulled-down rates read as 0.999" {
+  // At 60 kHz, these lengths give 29.97 and 23.98 frames a second.
+  (rate, length) = each((Rate.fps2997_drop, 2002), (Rate.fps30, 2002), (Rate.fps24, 2502))
+  var tracker = Tracker(60_000), events = List<Event>()
+  for index, time in times_from(at(1, 0, 0, 0), 70, rate) {
+    start = index * length
+    events.append(tracker.add(Sighting { time, direction: :forward, start, end: start + length }))
+  }
+
+  speeds = frames_in(events).map(frame => frame.speed?.to_fixed(3))
+  expect speeds.size == 70
+  expect speeds.all(speed => speed == if rate is :fps2997_drop { "1.000" } else { "0.999" })
+}
+
+test "a change of rate is one jump, even where the time runs on" {
+  (old_rate, new_rate) = (each(Rate.all), each(Rate.all))
+  before = times_from(at(1, 0, 0, 0), 100, old_rate).filter(time => time.seconds < 3)
+  events = track(laid_out(before + times_from(at(1, 0, 3, 0), 100, new_rate)))
+  expect events.count(event => event is :jump(_)) == Int(old_rate != new_rate)
+
+  frames = frames_in(events)
+  expect frames[0].rate == old_rate and frames[frames.size - 1].rate == new_rate
+}
+
+test "between stretches that show no rate, a gap may fit any rate" {
+  // From frame 7 to frame 5 of the next second, 21, 22 or 27 frames are missing. With 2% of drift,
+  // a gap of 26 or 28 can hold 27.
+  missing = each(20..30)
+  before = laid_out(times_from(at(1, 0, 0, 5), 3, :fps25))
+  after = laid_out(times_from(at(1, 0, 1, 5), 3, :fps25), 300 + missing * 100)
+  expect track(before + after).any(event => event is :jump(_)) == (missing is not 21 | 22 | 26..=28)
+}
+
+test "no more than two seconds and two frames are ever held back" (rates: List<Rate>) {
+  // Each second may end at a different rate's last frame.
+  var times = List<Time>()
+  for second, rate in rates.first_items(8) {
+    times.append(times_from(at(1, 0, second, 0), 30, rate).filter(time => time.seconds == second))
+  }
+
+  var tracker = Tracker(2500)
+  for sighting in laid_out(times[min(each(0, 23, 29), times.size)..], 0, each(Direction.all)) {
+    _ = tracker.add(sighting)
+    expect tracker.pending.size <= 62
   }
 }
