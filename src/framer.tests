@@ -1,7 +1,8 @@
 import ./fixtures { at, word_bits }
 
-// Plays bits to a new framer from position 100. Each cell is `growth` times as long as the last.
-fn read(bits: [Bool], first_cell: F64 = 20.0, growth: F64 = 1.0) -> List<Reading> {
+// Returns the edges of these bits, from position 100. Each cell is `growth` times as long as the
+// last.
+fn edges_of(bits: [Bool], first_cell: F64 = 20.0, growth: F64 = 1.0) -> List<F64> {
   var edges: List<F64> = [100.0], position = 100.0, cell = first_cell
   for bit in bits {
     if bit { edges.push(position + cell / 2.0) }
@@ -10,6 +11,14 @@ fn read(bits: [Bool], first_cell: F64 = 20.0, growth: F64 = 1.0) -> List<Reading
     edges.push(position)
   }
 
+  edges
+}
+
+fn read(bits: [Bool], first_cell: F64 = 20.0, growth: F64 = 1.0) -> List<Reading> {
+  read_edges(edges_of(bits, first_cell, growth))
+}
+
+fn read_edges(edges: [F64]) -> List<Reading> {
   var framer = Framer(), readings = List<Reading>()
   for edge in edges {
     if framer.add_edge(edge) is some(reading) { readings.push(reading) }
@@ -42,4 +51,28 @@ test "a word with a wrong sync bit is refused" {
   index = each(64..80)
   bits[index] = not bits[index]
   expect read(bits).is_empty() and read(bits.reversed()).is_empty()
+}
+
+test "a units digit above 9 is refused in every field" {
+  var bits = word_bits(at(0, 0, 0, 0))
+  (first, digit) = (each(0, 16, 32, 48), each(10..16))
+  for i in 0..4 { bits[first + i] = (digit >> i) & 1 == 1 }
+  expect read(bits).is_empty() and read(bits.reversed()).is_empty()
+}
+
+test "a cell that's neither a 0 nor a 1 spoils its word" {
+  // These intervals replace one cell of 20 samples: too short, too long, split at a click near
+  // either end, and split into a half and a whole.
+  intervals: List<F64> = each([6.0, 6.0], [28.0], [3.0, 14.0], [14.0, 3.0], [6.0, 16.0])
+  bits = word_bits(at(12, 34, 56, 17))
+  played = if each(false, true) { bits.reversed() } else { bits }
+
+  var edges = edges_of(played[..44]), position = 980.0
+  for interval in intervals {
+    position += interval
+    edges.push(position)
+  }
+
+  edges.append(edges_of(played[45..])[1..].map(edge => edge - 100.0 + position))
+  expect read_edges(edges).is_empty()
 }

@@ -45,3 +45,21 @@ test "samples that aren't finite spoil only their own frame" {
   audio[2000..2100].fill(each(F32.nan(), F32.infinity(), -F32.infinity()))
   expect scan(audio).map(sighting => sighting.time) == [times[0], times[2]]
 }
+
+test "a sample that isn't finite is heard as silence" {
+  // One is lost near each edge, where any other level would move that edge or break the word.
+  var spoiled = audio_of(times, 4), silenced = audio_of(times, 4)
+  bad = each(F32.nan(), F32.infinity(), -F32.infinity())
+  for index in 3..spoiled.size by 8 {
+    spoiled[index] = bad
+    silenced[index] = 0.0
+  }
+
+  expect scan(spoiled) == scan(silenced) and scan(spoiled).size == 3
+}
+
+test "reading resumes after the loudest possible click" {
+  var audio = audio_of(List.filled(12, times[0]) + times)
+  audio[100] = each(F32.max_value(), -F32.max_value())
+  expect scan(audio).last_items(3).map(sighting => sighting.time) == times
+}

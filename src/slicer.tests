@@ -38,3 +38,10 @@ test "a level that sags through zero doesn't move the edge" {
   edges = edges_in(List.filled_by(40, i => sag[i % 10] * square(i)))
   expect edges.size == 4 and (edges[3] - 30.0).abs() <= 1.0
 }
+
+test "a long silence leaves no denormal numbers, which would slow every sample" {
+  var slicer = Slicer()
+  _ = slicer.add(1.0)
+  for _ in 0..200_000 { _ = slicer.add(0.0) }
+  expect [slicer.midline, slicer.peak, slicer.previous].all(value => value.abs() > 1e-300)
+}
