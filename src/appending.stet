@@ -2,9 +2,9 @@
 
 import ./counting { Rate }
 import ./rules {
-  covers, keeps_the_rules, arrives, could_be_one_recording, could_play_on, follows, has_time_for,
-  judges_every_break, confirms_jumps, is_pair, is_triple, marks_just_the_jumps, may_be_split,
-  may_meet, keeps_gaps_whole, names_both_sides, vouches_for_frames,
+  arrives, confirms_jumps, could_be_one_recording, could_play_on, covers, follows, has_time_for,
+  is_pair, is_triple, judges_every_break, keeps_gaps_whole, keeps_the_rules, marks_just_the_jumps,
+  may_be_split, may_meet, names_both_sides, vouches_for_frames,
 }
 import ./sighting { Sighting }
 import ./timeline { Event, Frame }
@@ -71,6 +71,7 @@ proof fn pair_is_one_recording(events: [Event], i: Int) {
   require is_pair(events, i)
   claim events[i] is :frame(a) and events[i + 1] is :frame(b) and could_be_one_recording(a, b)
 
+  // They count in order at one of the rates, and play moves on by no frames between them.
   if events[i] is :frame(a) and events[i + 1] is :frame(b) {
     next_plays_on(a.sighting(), b.sighting(), :fps24)
     next_plays_on(a.sighting(), b.sighting(), :fps25)
@@ -89,14 +90,6 @@ pub proof fn may_end_in_a_gap(before: [Event], gaps: [Event], start: Int, end: I
   require keeps_the_rules(before, start), before.last() is not some(:gap(_))
   require gaps is [] | [:gap(_)], covers(gaps, start, end)
   claim keeps_the_rules(before + gaps, end)
-
-  prove covers(before + gaps, 0, end)
-  prove vouches_for_frames(before + gaps)
-  prove confirms_jumps(before + gaps)
-  prove marks_just_the_jumps(before + gaps)
-  prove keeps_gaps_whole(before + gaps)
-  prove names_both_sides(before + gaps)
-  prove judges_every_break(before + gaps)
 }
 
 // The breaks are at most a gap and then a jump. The jump is there if the frames on either side

@@ -8,8 +8,8 @@ import ./continuity { is_continuous }
 import ./counting { Rate, Time, is_label }
 import ./framer { Direction }
 import ./rules {
-  confirms_jumps, counts_in_order, covers, is_pair, is_triple, marks_just_the_jumps,
-  judges_every_break, keeps_gaps_whole, names_both_sides, vouches_for_frames,
+  confirms_jumps, counts_in_order, covers, is_pair, is_triple, judges_every_break, keeps_gaps_whole,
+  marks_just_the_jumps, names_both_sides, vouches_for_frames,
 }
 import ./sighting { Sighting, is_run, min_run }
 
