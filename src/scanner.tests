@@ -47,8 +47,9 @@ test "samples that aren't finite spoil only their own frame" {
 }
 
 test "a sample that isn't finite is heard as silence" {
-  // One is lost near each edge, where any other level would move that edge or break the word.
-  var spoiled = audio_of(times, 4), silenced = audio_of(times, 4)
+  // The signal is faint, so that any other level would be a click that breaks the word.
+  faint = audio_of(times, 4).map(sample => sample / 1000.0)
+  var spoiled = copy faint, silenced = copy faint
   bad = each(F32.nan(), F32.infinity(), -F32.infinity())
   for index in 3..spoiled.size by 8 {
     spoiled[index] = bad
