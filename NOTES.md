@@ -15,7 +15,8 @@
 
 ## Other rules
 - Across a gap, it's a jump if the time on the far side doesn't fit the gap's length. The speed in the gap is taken to lie between the speeds on either side, give or take 2%, to the nearest frame. So a smaller jump can hide in a long gap, and a pause or a wild change of speed in a gap is a jump.
-- Turning around isn't a jump, if play could have reached the new time. Nor is passing midnight. A change of frame rate is one.
+- Where neither side of a gap has shown its rate, it's no jump if the time fits at any rate.
+- Turning around isn't a jump, if play could have reached the new time. Nor is passing midnight. A change of frame rate is one. If the time runs on through a change between non-drop rates, it's only seen at the end of that second, whose frames until then have the old rate.
 - Only the drop-frame flag makes skipped numbers legal. Without it they're a jump, and with it a frame that carries a skipped number is a gap.
 - The rate is settled by the ends of two seconds, and is learned again after a jump. A stretch with just one goes by that one, so a jump there from frame 23 or 24 to the next second passes for a lower rate.
 - While the rate is unknown, a frame at either end of a stretch is a gap if several numbers would fit there. That's one that's alone in its second, or a 24 or 25 that's the stretch's latest time.

@@ -53,19 +53,26 @@ dist/c/timecode.h describes every field, and hosts/cpp/timecode_reader.hpp is th
 
 ## What's proved
 For any samples at all, taking together the events that `feed` and `finish` return:
-- Every sample is in exactly one frame or one gap, in order.
+- Every sample is in exactly one frame or one gap, in order. One gap never follows another.
 - Each frame is one of three that lie back to back and count in order, as the standard counts.
-- Each jump is followed at once by three such frames.
+- Each jump is followed at once by three such frames. It comes after a frame, or a frame and a gap, and its `from` and `to` are the times of the frames on either side.
+- Between one frame and the next, across a gap of any length or a turn, there's a jump exactly if their rates differ or play couldn't have got from one to the other. NOTES.md gives that rule, with its 2% for drift. It's applied to the times, places and rates that were reported, and finding those is only tested.
 - Where two frames meet in the same direction and don't count in order, there's a jump between them.
 - Where two frames meet and one is the next drop-frame number after the other, there's no jump between them. And once a frame has been reported with its rate, the next number is reported as soon as it's read back to back with it, with no gap or jump.
 - The events are the same however the samples are split into blocks.
-- Nothing overflows or reads out of range, short of 2^56 samples in one recording.
+- Every call ends, and none overflows, reads out of range or panics, short of 2^56 samples in one recording. That doesn't cover running out of memory, or the C++ wrapper.
+
+The rules are in src/rules.stet, and the claims on `feed` and `finish` are in timecode.stet. At run time, the wrapper checks that the sample rate is positive and that the reader hasn't finished.
 
 ## What's only tested
-Those proofs don't show that the audio is read correctly, or that anything is found in it. So the reading of times, places, direction, rate and speed is tested, as is telling whether the time jumped during a gap or a turn. All of the test audio is generated, and none came from a real recorder.
+Those proofs don't show that the audio is read correctly, or that anything is found in it. A reader that called everything one gap would meet most of them. So the reading of times, places, direction, rate and speed is tested, as is that good frames are reported, and with them the jumps that they confirm. All of the test audio is generated, and none came from a real recorder.
 - Clean audio at 16 to 192 kHz gives every frame, to within a sample (two above 48 kHz). At 48 kHz, so does play from 0.02 to 5 times normal speed.
 - At normal speed, no frame is lost to white noise 8 dB below the signal, hum as strong as it, a dull or sagging recording, an offset, or inverted polarity.
-- Hundreds of randomly damaged recordings give no wrong time and no false jump.
-- `slow/day.sh` reads 13 hours at 48 kHz, which takes the library a little over a minute on one core.
+- Slower play and higher sample rates bear more noise. No frame is lost to noise as strong as the signal at 192 kHz, or 14 dB stronger at 192 kHz and a twentieth of normal speed.
+- A dropout in drifting play is no jump, and a jump either way is found across a minute of silence.
+- Hundreds of randomly damaged recordings give no wrong time and no false jump. In hundreds more that hold a real jump, it's reported once, between the right frames, except where NOTES.md lets a small one hide.
+- One misread frame is never reported and is never a jump, wherever it lies in a stretch. In generated mixes of dropouts, misread frames and edits, no frame is lost that has two good ones on each side.
+- No more than 62 frames are held back, so memory doesn't grow with the recording.
+- `slow/day.sh` reads 13 hours at 48 kHz, which takes the library about a minute on one core.
 
 A timecode word has no checksum. So damage that changed three frames in a row in just the same way couldn't be told from a real jump.
