@@ -292,6 +292,17 @@ static void test_damage_never_gives_a_wrong_time(int rounds) {
   EXPECT(recorded / 3 < reported && reported < recorded * 9 / 10);
 }
 
+static void test_a_short_dropout_in_every_frame_is_a_gap() {
+  // Half a millisecond is lost from the digits of the minutes, where two 1s could pass for 0s.
+  Tape tape = Tape{pal, true}.record(10, 37, 20, 5, 50);
+  for (size_t place : {783, 807, 975}) {
+    name_case("dropout in every frame", place);
+    Audio audio = play(tape, 48000);
+    for (size_t at = place; at < audio.samples.size(); at += 1920) silence(audio, at, at + 22);
+    EXPECT(read_checked(tape, audio).frames.empty());
+  }
+}
+
 // Two takes, of which the first has this many frames.
 struct Splice {
   Tape tape;
@@ -434,6 +445,7 @@ int main(int argc, char **argv) {
   test_rocking_back_and_forth_is_no_jump();
   test_an_edit_anywhere_in_a_frame_is_one_jump();
   test_damage_never_gives_a_wrong_time(rounds);
+  test_a_short_dropout_in_every_frame_is_a_gap();
   test_a_jump_among_damage_is_reported_once(rounds);
   test_blocks_make_no_difference();
   test_misuse_is_an_exception();

@@ -2,6 +2,7 @@
 #pragma once
 
 #include <algorithm>
+#include <bitset>
 #include <cmath>
 #include <functional>
 #include <random>
@@ -38,6 +39,8 @@ inline Time next_time(Time time, const Format &format) {
 // What was recorded: each frame's time, and the 160 half cells of each.
 struct Tape {
   Format format;
+  // As on most generators, the user bits are 0, and the parity bit makes each word begin alike.
+  bool is_steady = false;
   std::vector<Time> times = {};
   std::vector<bool> half_cells = {};
 
@@ -53,9 +56,11 @@ struct Tape {
                               time.seconds % 10, time.seconds / 10,
                               time.minutes % 10, time.minutes / 10,
                               time.hours % 10,   time.hours / 10};
-    // The user bits keep changing, since a reader mustn't depend on them.
-    uint64_t data = (times.size() * 0x9E3779B97F4A7C15) & 0xF0F0F0F0F0F0F0F0;
+    // Otherwise the user bits keep changing, since a reader mustn't depend on them.
+    uint64_t data = is_steady ? 0 : (times.size() * 0x9E3779B97F4A7C15) & 0xF0F0F0F0F0F0F0F0;
     for (int i = 0; i < 8; i++) data |= uint64_t(digits[i]) << (8 * i);
+    const int parity_bit = format.numbers_per_second == 25 ? 59 : 27;
+    if (is_steady && std::bitset<64>(data).count() % 2 == 0) data |= uint64_t(1) << parity_bit;
 
     bool is_high = !half_cells.empty() && half_cells.back();
     for (int bit = 0; bit < 80; bit++) {
