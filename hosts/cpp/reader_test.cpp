@@ -303,6 +303,52 @@ static void test_a_short_dropout_in_every_frame_is_a_gap() {
   }
 }
 
+enum Burst { dropout, held_sample, dip, click, crackle, buzz };
+
+// Adds the same short burst at the same place in each frame.
+static void damage_every_frame(Audio &audio, size_t frame_length, Burst burst, std::mt19937 &random) {
+  std::uniform_real_distribution<double> unit;
+  const size_t length = 1 + random() % 48;
+  const double strength = 8 * unit(random) - 4, hertz = 500 + 5000 * unit(random);
+  std::vector<double> noise(length);
+  for (double &sample : noise) sample = strength * level * (2 * unit(random) - 1);
+
+  for (size_t start = random() % frame_length; start < audio.samples.size(); start += frame_length) {
+    if (burst == buzz) {
+      add_ringing(audio, start, strength, hertz, length);
+      continue;
+    }
+    for (size_t i = 0; i < length && start + i < audio.samples.size(); i++) {
+      float &sample = audio.samples[start + i];
+      const double damaged[] = {0, audio.samples[start], sample * std::abs(strength) / 8,
+                                sample + strength * level, sample + noise[i]};
+      sample = damaged[burst];
+    }
+  }
+}
+
+// Neighbors can't vouch for a frame when all are damaged alike, as by mains buzz or a recorder that
+// drops part of each buffer. A loud burst can still forge a word, so this only shows that it's rare.
+static void test_damage_in_every_frame_gives_no_wrong_time() {
+  const int rounds = 5000;
+  for (Burst burst : {dropout, held_sample, dip, click, crackle, buzz}) {
+    int read = 0;
+    for (int seed = 0; seed < rounds; seed++) {
+      name_case("damage in every frame", int(burst), seed);
+      std::mt19937 random(seed);
+      const Format formats[] = {film, pal, thirty};
+      const Format &format = formats[seed % 3];
+      int hours = random() % 24, minutes = random() % 60, seconds = random() % 60;
+      Tape tape = Tape{format, true}.record(hours, minutes, seconds, random() % 20, 3);
+      Audio audio = play(tape, 48000, random() % 2 ? 1 : -1);
+      damage_every_frame(audio, 48000 / format.numbers_per_second, burst, random);
+      read += !read_checked(tape, audio).frames.empty();
+    }
+    // A burst that does no harm is no excuse to report nothing.
+    EXPECT(read > rounds / 5);
+  }
+}
+
 // Two takes, of which the first has this many frames.
 struct Splice {
   Tape tape;
@@ -445,6 +491,7 @@ int main(int argc, char **argv) {
   test_rocking_back_and_forth_is_no_jump();
   test_an_edit_anywhere_in_a_frame_is_one_jump();
   test_damage_never_gives_a_wrong_time(rounds);
+  test_damage_in_every_frame_gives_no_wrong_time();
   test_a_short_dropout_in_every_frame_is_a_gap();
   test_a_jump_among_damage_is_reported_once(rounds);
   test_blocks_make_no_difference();

@@ -139,6 +139,14 @@ inline void silence(Audio &audio, size_t start, size_t end) {
   std::fill(audio.samples.begin() + start, audio.samples.begin() + end, 0);
 }
 
+// Adds a pulse that rings and dies away, as a dimmer's buzz does. `strength` is against the signal.
+inline void add_ringing(Audio &audio, size_t start, double strength, double hertz, double decay_samples) {
+  const double step = 2 * std::acos(-1.0) * hertz / audio.sample_rate;
+  for (size_t i = 0; i < 8 * decay_samples && start + i < audio.samples.size(); i++) {
+    audio.samples[start + i] += level * strength * std::exp(-(i / decay_samples)) * std::sin(step * i);
+  }
+}
+
 // Takes samples out, as an edit does.
 inline void cut_out(Audio &audio, size_t start, size_t end) {
   audio.samples.erase(audio.samples.begin() + start, audio.samples.begin() + end);
