@@ -20,6 +20,7 @@
 - Only the drop-frame flag makes skipped numbers legal. Without it they're a jump, and with it a frame that carries a skipped number is a gap.
 - The rate is settled by the ends of two seconds, and is learned again after a jump. A stretch with just one goes by that one, so a jump there from frame 23 or 24 to the next second passes for a lower rate.
 - While the rate is unknown, a frame at either end of a stretch is a gap if several numbers would fit there. That's one that's alone in its second, or a 24 or 25 that's the stretch's latest time.
+- A frame is a gap if one edge in its data is far out of place while the rest are on time, since a click or a dropout there may have changed a digit. So buzz or dropouts in every frame can make a whole recording a gap.
 - A frame needs the edge that closes it, so the last one before silence may be part of the gap. The start and the end of the audio count as edges.
 - A gap is reported when it's over, which is with the next trusted frame or at `finish`.
 - A sample that's NaN or infinite is heard as silence.

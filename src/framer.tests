@@ -76,3 +76,28 @@ test "a cell that's neither a 0 nor a 1 spoils its word" {
   edges.append(edges_of(played[45..])[1..].map(edge => edge - 100.0 + position))
   expect read_edges(edges).is_empty()
 }
+
+// Returns the edges of these bits, with the one that begins this bit moved by some samples.
+fn with_edge_moved(bits: [Bool], bit: Size, samples: F64, cell: F64) -> List<F64> {
+  var edges = edges_of(bits, cell)
+  edges[bit + bits[..bit].count(is_one => is_one)] += samples
+  edges
+}
+
+test "an edge that's out of place among steady ones spoils its word, unless it's only rounding" {
+  (cell, samples, is_read) = each(
+    (20.0, 1.0, true),
+    (20.0, 2.0, false),
+    (8.0, 1.0, true),
+    (1000.0, 50.0, true),
+    (1000.0, 80.0, false),
+  )
+  bits = word_bits(at(12, 34, 56, 17))
+  edges = with_edge_moved(bits, each(2..64), samples * each(1.0, -1.0), cell)
+  expect read_edges(edges).size == Int(is_read)
+}
+
+test "the edges at a word's ends and in its sync word may be out of place" {
+  bits = word_bits(at(12, 34, 56, 17))
+  expect read_edges(with_edge_moved(bits, each(0, 70, 80), each(4.0, -4.0), 20.0)).size == 1
+}

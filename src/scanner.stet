@@ -12,6 +12,9 @@ import ./slicer { Slicer }
 // The last lane averages 256 samples, which suits a tenth of normal speed at 192 kHz.
 const lane_count = 8
 
+// A lane's place in the row. Each of its levels is the mean of `2 << depth` samples.
+type Depth = Int where 0 <= it < lane_count
+
 type Lane { previous: F64 = 0.0, slicer: Slicer = Slicer(), framer: Framer = Framer() }
 
 pub type Scanner {
@@ -47,7 +50,7 @@ pub fn Scanner.add(edit self, sample: F32) -> Sighting? {
     level = (level + replace(edit lane.previous, level)) / 2.0
     if lane.slicer.add(level) is some(edge) {
       reading = lane.framer.add_edge(max(edge, 0.0) * F64(1 << depth))
-      if found is none and reading is some(word) { found = @accept(word) }
+      if found is none and reading is some(word) { found = @accept(word, depth) }
     }
 
     // Every other level goes on to the next lane.
@@ -67,7 +70,7 @@ pub fn Scanner.finish(edit self) -> Sighting? {
 
   for depth in 0..lane_count {
     reading = @lanes[depth].framer.add_edge(F64(@sample_count)) else continue
-    if @accept(reading) is some(sighting) { return sighting }
+    if @accept(reading, depth) is some(sighting) { return sighting }
   }
 
   none
@@ -75,7 +78,9 @@ pub fn Scanner.finish(edit self) -> Sighting? {
 
 // Several lanes usually read the same word. The one with the least smoothing is both the first to
 // finish and the most exact, so the others are dropped here.
-fn Scanner.accept(edit self, reading: Reading) -> Sighting? {
+fn Scanner.accept(edit self, reading: Reading, depth: Depth) -> Sighting? {
+  if depth > 0 and blurs(reading, depth) { return none }
+
   var start = @nearest_sample(reading.start)
   end = @nearest_sample(reading.end)
 
@@ -85,6 +90,12 @@ fn Scanner.accept(edit self, reading: Reading) -> Sighting? {
 
   @sighted_to = end
   Sighting { time: reading.time, direction: reading.direction, start, end }
+}
+
+// A lane that averages over more than half a bit all but erases a 1. It can then smooth a short
+// dropout into a well-timed 0, so only the first lane, which has none to defer to, may try.
+fn blurs(reading: Reading, depth: Depth) -> Bool {
+  F64(2 << depth) > (reading.end - reading.start) / 160.0
 }
 
 fn Scanner.nearest_sample(self, position: F64) -> Size {

@@ -22,9 +22,34 @@ const max_whole = 1.35
 // How far each bit pulls the expected cell toward its own length, so as to follow a drifting speed.
 const tracking = 0.125
 
+// An interval stands out if its error is more than all of these: a fraction of a cell, the samples
+// that rounding can account for, and a multiple of the mean error in its word. The fraction allows
+// for a generator that rounds to its own samples, which at 48 kHz are up to 5% of a cell.
+const stray_fraction = 0.065
+const stray_samples = 1.25
+const stray_multiple = 10.0
+
 type Bit = u64 where it <= 1
 
 pub type Progress = unfinished | complete | broken
+
+// How far a word's intervals were from their expected lengths, in fractions of a cell.
+type Jitter { worst: F64 = 0.0, total: F64 = 0.0, count: F64 = 0.0 }
+
+fn Jitter.add(edit self, error: F64) {
+  @worst = max(@worst, error)
+  @total += error
+  @count += 1.0
+}
+
+// Noise and filters move all of a word's edges, so a cell's limits have to be wide. A click or a
+// dropout can change bits within those limits, and if it comes every frame, as mains buzz does, the
+// wrong words vouch for each other. What gives it away is that the other edges are on time.
+fn Jitter.has_stray(self, cell: F64) -> Bool {
+  @worst > stray_fraction
+    and @worst * cell > stray_samples
+    and @worst * @count > stray_multiple * @total
+}
 
 // A word that's partly read. It's always read from bit 79 down to bit 0, whichever way the audio
 // plays, since the sync word at that end gives the speed.
@@ -33,6 +58,7 @@ pub type Word {
   bits_left: Int where 0 <= it <= word_bits,
   bits: u64 = 0,
   first_half: F64? = none,
+  jitter: Jitter = Jitter {},
 }
 
 // `sync_length` is the number of samples that the sync word takes.
@@ -45,6 +71,14 @@ pub fn Word.add(edit self, interval: F64) -> Progress {
   if interval <= min_half * @cell { return :broken }
 
   is_half = interval < max_half * @cell
+
+  // The sync word can't be misread, and a wrong bit 0 can't count in order. So the edges at both
+  // ends are let off, since a cut or a generator's rounding often moves them.
+  if 1 < @bits_left <= data_bits {
+    expected = if is_half { 0.5 } else { 1.0 }
+    @jitter.add((interval / @cell - expected).abs())
+  }
+
   if @first_half.take() is some(half) {
     return if is_half { @add_bit(1, half + interval) } else { :broken }
   }
@@ -65,7 +99,8 @@ fn Word.add_bit(edit self, bit: Bit, length: F64) -> Progress {
     return :broken
   }
 
-  if @bits_left == 0 { :complete } else { :unfinished }
+  if @bits_left > 0 { return :unfinished }
+  if @jitter.has_stray(@cell) { :broken } else { :complete }
 }
 
 // Returns the time in a complete word, or none if its digits aren't a time. The parity bit is

@@ -108,6 +108,22 @@ static void test_clean_audio_is_read_to_the_sample() {
   }
 }
 
+// A simple generator puts each edge on one of its own samples, and a finer recording shows the steps.
+static void test_a_generator_that_rounds_its_edges_loses_nothing() {
+  for (const Format &format : {film, pal, thirty, drop_frame}) {
+    for (int generator_rate : {44100, 48000}) {
+      name_case("rounded edges", format.frames_per_second, generator_rate);
+      Tape tape = Tape{format, true}.record(1, 2, 3, 4, 60);
+      Audio audio = play(tape, 4 * generator_rate);
+      for (size_t i = 0; i < audio.samples.size(); i++) {
+        audio.samples[i] = std::copysign(level, audio.samples[i - i % 4]);
+      }
+      add_noise(audio, 30);
+      EXPECT(read_checked(tape, audio).frames.size() == tape.times.size());
+    }
+  }
+}
+
 static void test_slow_and_fast_play() {
   Tape tape = Tape{pal}.record(23, 59, 59, 10, 40);
   for (double speed : {0.02, 0.1, 0.5, 2.0, 5.0, -0.1, -5.0}) {
@@ -481,6 +497,7 @@ static void test_misuse_is_an_exception() {
 int main(int argc, char **argv) {
   const int rounds = argc > 1 ? std::stoi(argv[1]) : 300;
   test_clean_audio_is_read_to_the_sample();
+  test_a_generator_that_rounds_its_edges_loses_nothing();
   test_slow_and_fast_play();
   test_drifting_speed_is_followed();
   test_a_poor_recording_loses_nothing();
