@@ -319,6 +319,38 @@ test "a change of rate is one jump, even where the time runs on" {
   expect frames[0].rate == old_rate and frames[frames.size - 1].rate == new_rate
 }
 
+// Returns a take that's played at normal speed and sampled at 60 kHz.
+fn take_at(rate: Rate, first: Time, count: Size, start: Size) -> List<Sighting> {
+  length = match rate {
+    :fps24 => 2500
+    :fps25 => 2400
+    :fps30 => 2000
+    :fps2997_drop => 2002
+  }
+
+  times = times_from(first, count, rate)
+  List.filled_by(count, i => Sighting {
+    time: times[i],
+    direction: :forward,
+    start: start + i * length,
+    end: start + (i + 1) * length,
+  })
+}
+
+test "a take at another rate doesn't get the last one's, though its time fits the gap" {
+  // The camera is stopped for a minute and set to another rate, while its clock runs on.
+  before = take_at(:fps25, at(1, 0, 0, 0), 100, 0)
+  after = take_at(each(:fps24, :fps30), at(1, 1, 4, 0), 100, 64 * 60_000)
+  expect outline(track(before + after))
+    == "100 frames, gap 240000..3840000, jump at 3840000, 100 frames"
+}
+
+test "a cut to another rate is one jump, though the next second's time fits the old rate" {
+  before = take_at(:fps25, at(1, 0, 0, 0), 86, 0)
+  after = take_at(:fps30, at(1, 0, 3, 16), 100, 206_400)
+  expect outline(track(before + after)) == "86 frames, jump at 206400, 100 frames"
+}
+
 test "between stretches that show no rate, a gap may fit any rate" {
   // From frame 7 to frame 5 of the next second, 21, 22 or 27 frames are missing. With 2% of drift,
   // a gap of 26 or 28 can hold 27.
