@@ -1,4 +1,4 @@
-import ./counting { Time }
+import ./counting { FrameNumber, Time }
 import ./fixtures { at, drop_at, frames_in, outline, times_from }
 import ./framer { Direction }
 import ./timeline { Jump }
@@ -349,6 +349,53 @@ test "a cut to another rate is one jump, though the next second's time fits the 
   before = take_at(:fps25, at(1, 0, 0, 0), 86, 0)
   after = take_at(:fps30, at(1, 0, 3, 16), 100, 206_400)
   expect outline(track(before + after)) == "86 frames, jump at 206400, 100 frames"
+}
+
+// Returns what's read when the same audio is played backward.
+fn played_backward(sightings: [Sighting], sample_count: Size) -> List<Sighting> {
+  sightings.reversed().map(sighting => Sighting {
+    time: sighting.time,
+    direction: :reverse,
+    start: sample_count - sighting.end,
+    end: sample_count - sighting.start,
+  })
+}
+
+type TakeLength = Int where 1 <= it <= 90
+
+test "two takes at any rates keep their own, and no jump lies within a take" (
+  rates: (Rate, Rate),
+  counts: (TakeLength, TakeLength),
+  stop_tenths: u16,
+  clock_error: i8,
+  first_number: FrameNumber,
+  direction: Direction,
+) {
+  // The clock runs on during the stop, give or take a share of it, so the time often fits the gap.
+  before = take_at(rates.0, at(1, 0, 0, 0), counts.0, 0)
+  start = before[before.size - 1].end + (Int(stop_tenths) + 1) * 6000
+  second = 3600 + start / 60_000 * (1000 + Int(clock_error)) / 1000
+  first = at(second / 3600, second / 60 % 60, second % 60, first_number)
+  after = take_at(rates.1, first, counts.1, start)
+
+  end = after[after.size - 1].end
+  is_forward = direction is :forward
+  events = track(if is_forward { before + after } else { played_backward(before + after, end) })
+
+  frames = frames_in(events)
+  is_before = frames.map(frame => (if is_forward { frame.start } else { end - frame.end }) < start)
+  for index, frame in frames {
+    rate = if is_before[index] { rates.0 } else { rates.1 }
+    expect (frame.rate else rate) == rate
+    expect frame.rate is not none or (if is_before[index] { counts.0 } else { counts.1 }) < 34
+
+    has_jump = events.any(event => event is :jump(jump) and jump.sample == frame.start)
+    if index == 0 or is_before[index - 1] == is_before[index] {
+      expect not has_jump
+    } else if rates.0 != rates.1 and frame.rate is not none and frames[index - 1].rate is not none {
+      expect has_jump
+    }
+  }
 }
 
 test "between stretches that show no rate, a gap may fit any rate" {
