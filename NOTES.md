@@ -1,7 +1,7 @@
 # Notes
 
 ## Open questions about the spec
-- **The tool gives no frame rate, so what is speed measured against?** The rate is read from the numbering: the drop-frame flag, or the frame at which a second ends. 23.976 and non-drop 29.97 are numbered like 24 and 30, so they read as those rates at a speed of 0.999. A non-drop stretch that doesn't have two frames on each side of a second's end, and doesn't carry on from one that did, has no `rate` or `speed`, only its measured `frames_per_second`.
+- **The tool gives no frame rate, so what is speed measured against?** The rate is read from the numbering: the drop-frame flag, or the frame at which a second ends. 23.976 and non-drop 29.97 are numbered like 24 and 30, so they read as those rates at a speed of 0.999. A non-drop stretch that doesn't have two frames on each side of a second's end, and doesn't carry on at the same pace from one that did, has no `rate` or `speed`, only its measured `frames_per_second`.
 - **Where does a frame begin in reverse play?** `start` is always its earliest sample in the audio. In reverse, the instant that its time names is therefore at `end`.
 - **How many frames confirm a jump?** Three in a row, counting the one that it lands on. In non-drop timecode it's then held with those frames until their rate is settled, or they end.
 
@@ -16,9 +16,9 @@
 ## Other rules
 - Across a gap, it's a jump if the time on the far side doesn't fit the gap's length. The speed in the gap is taken to lie between the speeds on either side, give or take 2%, to the nearest frame. So a smaller jump can hide in a long gap, and a pause or a wild change of speed in a gap is a jump.
 - Where neither side of a gap has shown its rate, it's no jump if the time fits at any rate.
-- Turning around isn't a jump, if play could have reached the new time. Nor is passing midnight. A change of frame rate is one. If the time runs on through a change between non-drop rates, it's only seen at the end of that second, whose frames until then have the old rate.
+- Turning around isn't a jump, if play could have reached the new time. Nor is passing midnight. A change of frame rate is one. If a change between non-drop rates comes with no gap and the very next number, it's only seen at the end of that second, whose frames until then have the old rate.
 - Only the drop-frame flag makes skipped numbers legal. Without it they're a jump, and with it a frame that carries a skipped number is a gap.
-- The rate is settled by the ends of two seconds, and is learned again after a jump. A stretch with just one goes by that one, so a jump there from frame 23 or 24 to the next second passes for a lower rate.
+- The rate is settled by the ends of two seconds, and is learned again after a jump, or a gap or turn across which the length of a frame changes by over 2%. A stretch with just one such end goes by that one, so a jump there from frame 23 or 24 to the next second passes for a lower rate.
 - While the rate is unknown, a frame at either end of a stretch is a gap if several numbers would fit there. That's one that's alone in its second, or a 24 or 25 that's the stretch's latest time.
 - A frame is a gap if one edge in its data is far out of place while the rest are on time, since a click or a dropout there may have changed a digit. So buzz or dropouts in every frame can make a whole recording a gap.
 - A frame needs the edge that closes it, so the last one before silence may be part of the gap. The start and the end of the audio count as edges.

@@ -41,6 +41,13 @@ pub fn is_continuous(before: Sighting, after: Sighting, rate: Rate) -> Bool {
   (played - fewest).floor_mod(rate.frames_per_day) <= most - fewest
 }
 
+// Returns whether two frames go by at the same pace, give or take the drift. At a steady speed,
+// frames of two rates don't, since even 24 and 25 are 4% apart.
+pub fn has_same_pace(a: Sighting, b: Sighting) -> Bool {
+  lengths = (a.end - a.start, b.end - b.start)
+  100 * max(lengths.0, lengths.1) <= (100 + drift_percent) * min(lengths.0, lengths.1)
+}
+
 // Returns the nearest whole number of frames that a gap holds, at this percentage of a frame's
 // speed.
 fn frames_in_gap(gap: Size, frame_length: Size, percent: u8) -> i128 {

@@ -1,6 +1,7 @@
 // Decides which sightings to trust, and learns the frame rate from their numbers.
 
 import ./appending { may_end_in_a_gap }
+import ./continuity { has_same_pace }
 import ./counting { Rate }
 import ./rules { counts_in_order, follows, keeps_the_rules }
 import ./sighting { Sighting, is_run, min_run }
@@ -92,11 +93,14 @@ fn Tracker.report_runs(edit self, rate: Rate) -> List<Event> {
 }
 
 // Returns the last frame's rate if the pending frames carry on from it, as they do after a dropout.
-// After a jump the rate has to be learned again, since it may be another recording's.
+// After a jump or a change of pace, the rate has to be learned again, since it may be another
+// take's. The time alone can't show that, as a camera's clock runs on while its rate is changed.
 fn Tracker.rate_carried_over(self) -> Rate? {
-  rate = try (try @timeline.last).rate
+  last = try @timeline.last
+  rate = try last.rate
   run = counting_tail(@pending, rate)
-  if run.size >= min_run and @timeline.jump_to(run[0], rate) is none { rate } else { none }
+  if run.size < min_run or not has_same_pace(last.sighting(), run[0]) { return none }
+  if @timeline.jump_to(run[0], rate) is none { rate } else { none }
 }
 
 // Reports what can be trusted of frames that broke off before their rate was settled.

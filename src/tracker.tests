@@ -148,6 +148,21 @@ test "the rate carries over a dropout" {
   expect frames.size == 33 and frames.all(frame => frame.rate == :fps25)
 }
 
+test "the rate carries over a dropout only if the pace is within 2%" {
+  (length, is_carried) = each((99, true), (102, true), (97, false), (103, false))
+  times = times_from(at(1, 0, 0, 0), 40, :fps25)
+  after = List.filled_by(3, i => Sighting {
+    time: times[35 + i],
+    direction: :forward,
+    start: 3500 + i * length,
+    end: 3500 + (i + 1) * length,
+  })
+
+  events = track(laid_out(times[..30]) + after)
+  expect outline(events) == "30 frames, gap 3000..3500, 3 frames"
+  expect frames_in(events)[30..].all(frame => (frame.rate == :fps25) == is_carried)
+}
+
 test "turning around is a jump only if play couldn't have got there" {
   times = times_from(at(1, 0, 0, 0), 60, :fps25)
   forward = laid_out(times[..40])
