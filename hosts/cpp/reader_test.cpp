@@ -319,6 +319,15 @@ static void test_a_short_dropout_in_every_frame_is_a_gap() {
   }
 }
 
+static void test_a_dropout_is_not_smoothed_into_another_digit() {
+  // A lane that averages 16 samples would read second 37 as 31 here, with every edge on time.
+  name_case("smoothed dropout");
+  Tape tape = Tape{film, true}.record(15, 36, 37, 5, 3);
+  Audio audio = play(tape, 48000, -1);
+  for (size_t at = 1533; at < audio.samples.size(); at += 2000) silence(audio, at, at + 30);
+  EXPECT(read_checked(tape, audio).frames.empty());
+}
+
 enum Burst { dropout, held_sample, dip, click, crackle, buzz };
 
 // Adds the same short burst at the same place in each frame.
@@ -508,8 +517,9 @@ int main(int argc, char **argv) {
   test_rocking_back_and_forth_is_no_jump();
   test_an_edit_anywhere_in_a_frame_is_one_jump();
   test_damage_never_gives_a_wrong_time(rounds);
-  test_damage_in_every_frame_gives_no_wrong_time();
   test_a_short_dropout_in_every_frame_is_a_gap();
+  test_a_dropout_is_not_smoothed_into_another_digit();
+  test_damage_in_every_frame_gives_no_wrong_time();
   test_a_jump_among_damage_is_reported_once(rounds);
   test_blocks_make_no_difference();
   test_misuse_is_an_exception();
