@@ -1,6 +1,9 @@
 # Notes
 
 ## Open questions about the spec
+- **Is a rare wrong time under loud buzz acceptable?** It breaks rule 1. A burst that falls at the same place in each frame, as mains buzz does at 25 and 30 fps, can forge a digit with every edge on time. In trials, ringing bursts of up to four times the signal's level did so in 4 of 200,000 recordings, and a brief flip of polarity in every frame did in 2 of 100. Refusing any frame with a loud burst, or checking parity, would catch some more, but would lose good frames or generators that don't set parity.
+- **Should the tool give the frame rate, if it knows it?** It doesn't now, so three things can go wrong. In a short stretch, a jump from frame 23 or 24 to the next second is missed, and gives a wrong rate and speed. Between two stretches with no rate, a jump can pass for another rate, as 1.5 seconds did across a gap of 10. And a new rate is seen up to a second late if its time runs on with no gap, or its speed changes to match the old pace.
+- **Should a gap that can't be judged say so?** Now it's either a jump or not. A jump of under 2% of the gap is missed, such as 10 seconds in 10 minutes. A pause, or rocking back by less than three frames, is reported as a jump though the recording is whole. The frames on both sides still have the right times. The alternative is a third answer, "unknown".
 - **The tool gives no frame rate, so what is speed measured against?** The rate is read from the numbering: the drop-frame flag, or the frame at which a second ends. 23.976 and non-drop 29.97 are numbered like 24 and 30, so they read as those rates at a speed of 0.999. A non-drop stretch that doesn't have two frames on each side of a second's end, and doesn't carry on at the same pace from one that did, has no `rate` or `speed`, only its measured `frames_per_second`.
 - **Where does a frame begin in reverse play?** `start` is always its earliest sample in the audio. In reverse, the instant that its time names is therefore at `end`.
 - **How many frames confirm a jump?** Three in a row, counting the one that it lands on. In non-drop timecode it's then held with those frames until their rate is settled, or they end.

@@ -65,14 +65,17 @@ For any samples at all, taking together the events that `feed` and `finish` retu
 The rules are in src/rules.stet, and the claims on `feed` and `finish` are in timecode.stet. At run time, the wrapper checks that the sample rate is positive and that the reader hasn't finished.
 
 ## What's only tested
-Those proofs don't show that the audio is read correctly, or that anything is found in it. A reader that called everything one gap would meet most of them. So the reading of times, places, direction, rate and speed is tested, as is that good frames are reported, and with them the jumps that they confirm. All of the test audio is generated, and none came from a real recorder.
-- Clean audio at 16 to 192 kHz gives every frame, to within a sample (two above 48 kHz). At 48 kHz, so does play from 0.02 to 5 times normal speed.
-- At normal speed, no frame is lost to white noise 8 dB below the signal, hum as strong as it, a dull or sagging recording, an offset, or inverted polarity.
-- Slower play and higher sample rates bear more noise. No frame is lost to noise as strong as the signal at 192 kHz, or 14 dB stronger at 192 kHz and a twentieth of normal speed.
+Those proofs don't show that the audio is read correctly, or that anything is found in it. A reader that called everything one gap would meet most of them. So it isn't proved that a time is right. The reading of times, places, direction, rate and speed is tested, as is that good frames are reported, and with them the jumps that they confirm. All of the test audio is generated, and none came from a real recorder.
+- Clean audio at 16 to 192 kHz gives every frame, to within a sample (two above 48 kHz).
+- At 48 kHz, 25 fps play from 0.02 to 5 times normal speed gives every frame. Its place is only tested to within one bit of the 80.
+- At 48 kHz and normal speed, no frame is lost to white noise 8 dB below the signal, hum as strong as it, a dull or sagging recording, an offset of half its level, or inverted polarity. Lower sample rates bear less, and at 16 kHz that hum makes the whole recording a gap.
+- Slower play and higher sample rates bear more noise. At 192 kHz, noise can be as strong as the signal, or 14 dB stronger at a twentieth of normal speed, where an occasional frame is lost.
 - A dropout in drifting play is no jump, and a jump either way is found across a minute of silence.
 - Hundreds of randomly damaged recordings give no wrong time and no false jump. In hundreds more that hold a real jump, it's reported once, between the right frames, except where NOTES.md lets a small one hide.
+- 30,000 recordings with the same short dropout, click or buzz in every frame give no wrong time.
+- Two takes at different rates, with a stop between them, each get their own rate.
 - One misread frame is never reported and is never a jump, wherever it lies in a stretch. In generated mixes of dropouts, misread frames and edits, no frame is lost that has two good ones on each side.
 - No more than 62 frames are held back, so memory doesn't grow with the recording.
 - `slow/day.sh` reads 13 hours at 48 kHz, which takes the library about a minute on one core.
 
-A timecode word has no checksum. So damage that changed three frames in a row in just the same way couldn't be told from a real jump.
+A timecode word has no checksum. So damage that changes three frames in a row in just the same way, and leaves their edges on time, still gives a wrong time. Loud mains buzz can do that, though rarely. NOTES.md has the figures.
