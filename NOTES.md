@@ -1,31 +1,46 @@
 # Notes
 
 ## Open questions about the spec
-- **Is a rare wrong time under loud buzz acceptable?** It breaks rule 1. A burst that falls at the same place in each frame, as mains buzz does at 25 and 30 fps, can forge a digit with every edge on time. In trials, ringing bursts of up to four times the signal's level did so in 4 of 200,000 recordings, and a brief flip of polarity in every frame did in 2 of 100. Refusing any frame with a loud burst, or checking parity, would catch some more, but would lose good frames or generators that don't set parity.
-- **Should the tool give the frame rate, if it knows it?** It doesn't now, so three things can go wrong. In a short stretch, a jump from frame 23 or 24 to the next second is missed, and gives a wrong rate and speed. Between two stretches with no rate, a jump can pass for another rate, as 1.5 seconds did across a gap of 10. And a new rate is seen up to a second late if its time runs on with no gap, or its speed changes to match the old pace.
-- **Should a gap that can't be judged say so?** Now it's either a jump or not. A jump of under 2% of the gap is missed, such as 10 seconds in 10 minutes. A pause, or rocking back by less than three frames, is reported as a jump though the recording is whole. The frames on both sides still have the right times. The alternative is a third answer, "unknown".
-- **The tool gives no frame rate, so what is speed measured against?** The rate is read from the numbering: the drop-frame flag, or the frame at which a second ends. 23.976 and non-drop 29.97 are numbered like 24 and 30, so they read as those rates at a speed of 0.999. A non-drop stretch that doesn't have two frames on each side of a second's end, and doesn't carry on at the same pace from one that did, has no `rate` or `speed`, only its measured `frames_per_second`.
-- **Where does a frame begin in reverse play?** `start` is always its earliest sample in the audio. In reverse, the instant that its time names is therefore at `end`.
-- **How many frames confirm a jump?** Three in a row, counting the one that it lands on. In non-drop timecode it's then held with those frames until their rate is settled, or they end.
+- **Should an opening or closing gap be estimated when it may hide a jump or a turn?** The map takes "a jump or a turn" to mean one that the events show. One with under three good frames on its outer side is only a gap, so the map counts on through it, and marks the answer as estimated. The alternative is "unknown" wherever a stray frame in the gap disagrees, but then one misread frame would cost a clip its starting time.
 
 ## Rules that must always hold
-1. I'm never given a wrong time. A frame is only reported as one of at least three that lie back to back and count in order.
+1. I'm never given a wrong time as one that was read. A frame is only reported as one of at least three that lie back to back and count in order. The one accepted limit is rare forgery by damage that repeats in every frame.
 2. Whatever can't be trusted is reported as a gap. Every sample is in exactly one frame or one gap, in order.
 3. The numbers that drop-frame counting skips are never reported as a break.
 4. A real jump is reported, once, and only after the frames that follow it confirm it. One damaged frame is a gap and never a jump.
 5. The same audio gives the same answer, however it's split into blocks.
-6. No audio, however bad, crashes my tool.
+6. No audio, however bad, crashes my tool, and no question to the map does.
+7. The map never passes off a guess as read, and never estimates across a jump or a turn.
+8. A sample has a time exactly when it's in one of that time's places.
+9. A tool that doesn't ask for a map pays nothing for it, in speed or memory. One that asks gets the same events.
 
 ## Other rules
-- Across a gap, it's a jump if the time on the far side doesn't fit the gap's length. The speed in the gap is taken to lie between the speeds on either side, give or take 2%, to the nearest frame. So a smaller jump can hide in a long gap, and a pause or a wild change of speed in a gap is a jump.
-- Where neither side of a gap has shown its rate, it's no jump if the time fits at any rate.
-- Turning around isn't a jump, if play could have reached the new time. Nor is passing midnight. A change of frame rate is one. If a change between non-drop rates comes with no gap and the very next number, it's only seen at the end of that second, whose frames until then have the old rate.
+### Events
+- The tool gives no frame rate. It's read from the numbering: the drop-frame flag, or the frame at which a second ends. 23.976 and non-drop 29.97 are numbered like 24 and 30, so their frames have those rates at a speed of 0.999. A non-drop stretch that doesn't have two frames on each side of a second's end, and doesn't carry on at the same pace from one that did, has no `rate` or `speed`, only its measured `frames_per_second`.
+- A frame's `start` is always its earliest sample in the audio. In reverse, the instant that its time names is therefore at `end`.
+- Three frames in a row confirm a jump, counting the one that it lands on. In non-drop timecode it's then held with those frames until their rate is settled, or they end.
+- Across a gap, it's a jump if the time on the far side doesn't fit the gap's length. The speed in the gap is taken to lie between the speeds on either side, give or take 2%, to the nearest frame. There's no third answer. So a smaller jump can hide in a long gap, such as 10 seconds in 10 minutes. A pause, a wild change of speed in a gap, or rocking back by less than three frames is a jump.
+- Where neither side of a gap has shown its rate, it's no jump if the time fits at any rate. So a jump there can pass for another rate, as 1.5 seconds did across a gap of 10.
+- Turning around isn't a jump, if play could have reached the new time. Nor is passing midnight. A change of frame rate is one. If a change between non-drop rates comes with no gap and the very next number, it's only seen at the end of that second, whose frames until then have the old rate. The same goes for one whose speed changes to match the old pace.
 - Only the drop-frame flag makes skipped numbers legal. Without it they're a jump, and with it a frame that carries a skipped number is a gap.
 - The rate is settled by the ends of two seconds, and is learned again after a jump, or a gap or turn across which the length of a frame changes by over 2%. A stretch with just one such end goes by that one, so a jump there from frame 23 or 24 to the next second passes for a lower rate.
 - While the rate is unknown, a frame at either end of a stretch is a gap if several numbers would fit there. That's one that's alone in its second, or a 24 or 25 that's the stretch's latest time.
 - A frame is a gap if one edge in its data is far out of place while the rest are on time, since a click or a dropout there may have changed a digit. So buzz or dropouts in every frame can make a whole recording a gap.
+- A burst that falls at the same place in each frame, as mains buzz does at 25 and 30 fps, can forge a digit with every edge on time. In trials, ringing bursts of up to four times the signal's level did so in 4 of 200,000 recordings, and a brief flip of polarity in every frame did in 2 of 100.
 - A frame needs the edge that closes it, so the last one before silence may be part of the gap. The start and the end of the audio count as edges.
 - A gap is reported when it's over, which is with the next trusted frame or at `finish`.
 - A sample that's NaN or infinite is heard as silence.
 - User bits, the parity bit and the other flags are ignored, and aren't reported.
-- In C++, a sample rate below 1 throws `std::invalid_argument`, and using a finished reader throws `std::logic_error`. Running out of memory inside the library aborts the process.
+
+### The map
+- Each reported frame is in just one segment. A segment goes on until a jump, a turn, or a gap that isn't bridged. It runs from the start of its first frame in the audio to the end of its last, so an opening or closing gap is no part of it.
+- A gap is bridged if the frames on either side have the same direction and known rate with no jump between them, 1 to 250 frames are missing between their times, and that many would fill the gap to within a quarter of a frame, inclusive, at the length of each of those two frames. So even a gap of one sample ends a segment if no frame is missing.
+- A segment's mean frames per second is the count of its read frames over their total duration.
+- A segment is named for the standard that's numbered as it is, and whose pace is within 0.03% of its mean. That's 0.03% of the pace, inclusive, and the paces of 23.976 and 29.97 are 24000/1001 and 30000/1001. There's no name without a rate, or with under 24 frames read.
+- The missing frames of a bridged gap share it evenly. Each boundary is rounded down to a sample, in reverse play too.
+- A gap that opens or closes the recording is estimated by counting outward from the nearest frame, if that has a rate, in frames of its length, for 25 frames at most. Counting goes through midnight and over drop-frame's skipped numbers.
+- How far a sample lies through its frame is (sample − start) / length, or in reverse (end − 1 − sample) / length. That's of the whole frame, even if its place is trimmed to the recording.
+- A time's places have its drop-frame flag. A time that can't exist has none, even if a field is out of range, as in hour 24 or frame −1.
+
+### C++
+- A sample rate below 1 throws `std::invalid_argument`, and using a finished reader throws `std::logic_error`. Running out of memory inside the library aborts the process.
