@@ -51,6 +51,32 @@ pub fn Time.is_just_before(self, later: Time, rate: Rate) -> Bool {
     and (later.position(rate) - @position(rate)).floor_mod(rate.frames_per_day) == 1
 }
 
+// Returns the time that's this many frames later, or if that's negative, earlier.
+pub fn Time.moved_by(self, count: i32, rate: Rate) -> Time {
+  time_at_position((@position(rate) + count).floor_mod(rate.frames_per_day), rate)
+}
+
+fn time_at_position(position: Int, rate: Rate) -> Time {
+  require 0 <= position < rate.frames_per_day
+
+  is_drop_frame = rate is :fps2997_drop
+  number = position + if is_drop_frame { numbers_skipped_by(position) } else { 0 }
+  seconds = number / rate.numbers_per_second
+  Time {
+    hours: seconds / 3600,
+    minutes: seconds / 60 % 60,
+    seconds: seconds % 60,
+    frames: number % rate.numbers_per_second,
+    is_drop_frame,
+  }
+}
+
+// Ten minutes of drop-frame counting are one minute of 1,800 frames, and then nine of 1,798.
+fn numbers_skipped_by(position: Size) -> Int {
+  (tens, rest) = (position / 17_982, position % 17_982)
+  2 * (9 * tens + max(rest - 2, 0) / 1798)
+}
+
 pub fn Time.has_same_second(self, other: Time) -> Bool {
   @hours == other.hours and @minutes == other.minutes and @seconds == other.seconds
 }
