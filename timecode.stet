@@ -2,6 +2,8 @@
 
 must only panic explicitly
 
+import ./src/mapper { Mapper }
+import ./src/recording_map { RecordingMap }
 import ./src/rules { keeps_the_rules }
 import ./src/scanner { Scanner, too_many_samples }
 import ./src/timeline { Event, SampleRate }
@@ -52,6 +54,27 @@ export fn Reader.finish(take self) -> List<Event> {
 
   events = if @scanner.finish() is some(sighting) { @tracker.add(sighting) } else { [] }
   events + @tracker.finish(@scanner.sample_count)
+}
+
+// A Reader that also makes a map of the recording, and so grows with it.
+pub type MappingReader { reader: Reader, mapper: Mapper }
+
+export fn MappingReader.new(sample_rate: SampleRate) -> MappingReader {
+  MappingReader { reader: Reader(sample_rate), mapper: Mapper(sample_rate) }
+}
+
+// Takes the next block of samples, and returns the same events as a Reader.
+export fn MappingReader.feed(edit self, samples: [F32]) -> List<Event> {
+  events = @reader.feed(samples)
+  @mapper.add(events)
+  events
+}
+
+// Ends the recording, and returns the rest of its events and its map.
+export fn MappingReader.finish(take self) -> (List<Event>, RecordingMap) {
+  events = (take @reader).finish()
+  @mapper.add(events)
+  (events, (take @mapper).finish())
 }
 
 // The rest is for the proof that blocks make no difference.

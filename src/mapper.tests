@@ -1,0 +1,111 @@
+import ./counting { Rate, Time }
+import ./fixtures { at, drop_at, times_from }
+import ./framer { Direction }
+import ./sighting { Sighting }
+import ./tracker { Tracker }
+
+// Returns back-to-back frames of this length. In reverse, the last time is played first.
+fn played(times: [Time], start: Size, length: Size, way: Direction = :forward) -> List<Sighting> {
+  List.filled_by(times.size, i => Sighting {
+    time: times[if way is :forward { i } else { times.size - 1 - i }],
+    direction: way,
+    start: start + i * length,
+    end: start + (i + 1) * length,
+  })
+}
+
+// At 2,500 samples a second, a frame of 25 fps takes 100.
+fn map_of(sightings: [Sighting], closing_gap: Size = 0, sample_rate: Int = 2500) -> RecordingMap {
+  var tracker = Tracker(sample_rate), mapper = Mapper(sample_rate)
+  for sighting in sightings { mapper.add(tracker.add(sighting)) }
+  mapper.add(tracker.finish((sightings.last()?.end else 0) + closing_gap))
+  mapper.finish()
+}
+
+// Returns 40 frames on each side of a gap. The missing ones begin just before midnight.
+fn with_gap(missing: Size, gap: Size, lengths: (Size, Size), way: Direction) -> List<Sighting> {
+  times = times_from(at(23, 59, 58, 8), 80 + missing, :fps25)
+  (early, late) = (times[..40], times[40 + missing..])
+  (before, after) = if way is :forward { (early, late) } else { (late, early) }
+  played(before, 0, lengths.0, way) + played(after, 40 * lengths.0 + gap, lengths.1, way)
+}
+
+// Returns the frames that each segment has read, and those that it's missing.
+fn counts(map: RecordingMap) -> List<(Size, Size)> {
+  map.segments().map(segment => (segment.frames_read, segment.frames_missing))
+}
+
+test "a segment tells of its frames, and not of the gaps at the ends" {
+  times = times_from(at(10, 0, 0, 0), 50, :fps25)
+  expected = Segment {
+    first: at(10, 0, 1, 24),
+    last: at(10, 0, 0, 0),
+    start: 70,
+    end: 5070,
+    direction: :reverse,
+    rate: :fps25,
+    frames_read: 50,
+    frames_missing: 0,
+    frames_per_second: 25.0,
+    standard: :fps25,
+  }
+
+  expect map_of(played(times, 70, 100, :reverse), 30).segments() == [expected]
+}
+
+test "a recording with no frames has no segments" {
+  expect map_of([], each(0, 5000)).segments().is_empty()
+}
+
+test "a gap is bridged if from 1 to 250 frames are missing" {
+  way = each(Direction.all)
+  missing = each(1, 2, 250)
+  expect counts(map_of(with_gap(missing, missing * 100, (100, 100), way))) == [(80, missing)]
+  expect counts(map_of(with_gap(251, 25_100, (100, 100), way))) == [(40, 0), (40, 0)]
+  expect counts(map_of(with_gap(0, 1, (100, 100), way))) == [(40, 0), (40, 0)]
+}
+
+test "the missing frames have to fill the gap to within a quarter of a frame" {
+  way = each(Direction.all)
+  expect counts(map_of(with_gap(10, each(975, 1025), (100, 100), way))) == [(80, 10)]
+  expect counts(map_of(with_gap(10, each(974, 1026), (100, 100), way))) == [(40, 0), (40, 0)]
+}
+
+test "they have to fill it at the lengths on both sides" {
+  // Frames of 100 samples allow from 975 to 1025, and those of 104 from 1014 to 1066.
+  (lengths, way) = (each((100, 104), (104, 100)), each(Direction.all))
+  expect counts(map_of(with_gap(10, each(1014, 1025), lengths, way))) == [(80, 10)]
+  expect counts(map_of(with_gap(10, each(1013, 1026), lengths, way))) == [(40, 0), (40, 0)]
+}
+
+test "the mean is over the frames that were read" {
+  segment = map_of(with_gap(10, 1025, (100, 100), :forward)).segments()[0]
+  expect segment.frames_per_second == 25.0 and segment.standard == :fps25
+
+  // The mean of these frames' own speeds would be 18.75.
+  times = times_from(at(1, 0, 0, 0), 60, :fps25)
+  uneven = map_of(played(times[..30], 0, 100) + played(times[30..], 3000, 200)).segments()[0]
+  expect uneven.frames_per_second == 50.0 / 3.0 and uneven.standard is none
+}
+
+test "missing frames don't count toward the 24 that a name takes" {
+  times = times_from(drop_at(0, 0, 59, 0), 44, :fps2997_drop)
+  (count, is_named) = each((23, false), (24, true))
+  map = map_of(played(times[..12], 0, 100) + played(times[32..][..count - 12], 3200, 100), 0, 3000)
+  expect counts(map) == [(count, 20)]
+  expect (map.segments()[0].standard == :fps30_drop) == is_named
+}
+
+test "a gap isn't bridged unless both sides have a rate" {
+  times = times_from(at(1, 0, 0, 2), 60, :fps25)
+  count = each(5, 50)
+  sightings = played(times[..5], 0, 100) + played(times[10..][..count], 1000, 100)
+  expect counts(map_of(sightings)) == [(5, 0), (count, 0)]
+}
+
+test "a jump or a turn ends a segment" {
+  times = times_from(at(1, 0, 0, 0), 90, :fps25)
+  start = each(4000, 5000)
+  next = each(played(times[5..45], start, 100), played(times[..40], start, 100, :reverse))
+  expect counts(map_of(played(times[..40], 0, 100) + next)) == [(40, 0), (40, 0)]
+}

@@ -1,0 +1,94 @@
+// A stretch of unbroken play, and which gaps don't break it.
+
+import ./counting { Rate, Time }
+import ./framer { Direction }
+import ./standard { Standard, standard_of }
+import ./timeline { Frame, SampleRate }
+
+// Play that goes on with no jump, no turn, and no gap that isn't bridged.
+pub data Segment {
+  // The times of its first and last frames in the audio, so in reverse `first` is the later time.
+  first: Time,
+  last: Time,
+  // Its earliest sample, and one past its latest.
+  start: Size,
+  end: Size,
+  direction: Direction,
+  // This is none if its frames have no rate.
+  rate: Rate?,
+  frames_read: Size,
+  // The frames in its bridged gaps.
+  frames_missing: Size,
+  // The mean, over the frames that were read.
+  frames_per_second: F64,
+  // This is none with no rate, with under 24 frames read, or if no standard has its pace.
+  standard: Standard?,
+}
+
+const max_missing = 250
+
+pub type Missing = Int where 0 <= it <= max_missing
+
+// Takes two frames with no jump between them. Returns how many are missing there, or none if the
+// second begins a new segment.
+pub fn missing_between(before: Frame, after: Frame) -> Missing? {
+  if before.direction != after.direction or before.rate != after.rate { return none }
+
+  gap = after.start - before.end
+  if gap == 0 { return 0 }
+
+  rate = try before.rate
+  moved = after.time.position(rate) - before.time.position(rate)
+  played = if before.direction is :forward { moved } else { -moved }
+  missing = try Missing.of((played - 1).floor_mod(rate.frames_per_day))
+  is_bridged = missing > 0 and fills(gap, missing, before) and fills(gap, missing, after)
+  if is_bridged { missing } else { none }
+}
+
+// Returns whether this many frames like this one would fill the gap, to within a quarter of one.
+fn fills(gap: Int, missing: Missing, like: Frame) -> Bool {
+  length = i128(like.end - like.start)
+  -length <= 4 * (gap - missing * length) <= length
+}
+
+// A segment that later frames may still join.
+pub type OpenSegment {
+  first: Frame,
+  pub readonly last: Frame,
+  frames_read: Size = 1,
+  frames_missing: Size = 0,
+  samples_read: Size,
+}
+
+pub fn OpenSegment.new(frame: Frame) -> OpenSegment {
+  OpenSegment { first: frame, last: frame, samples_read: frame.end - frame.start }
+}
+
+// Adds a frame that comes after this many missing ones.
+pub fn OpenSegment.add(edit self, frame: Frame, missing: Missing) {
+  @last = frame
+  @frames_read += 1
+  @frames_missing += missing
+  @samples_read += frame.end - frame.start
+}
+
+pub fn OpenSegment.closed(self, sample_rate: SampleRate) -> Segment {
+  standard = if @first.rate is some(rate) {
+    standard_of(rate, @frames_read, @samples_read, sample_rate)
+  } else {
+    none
+  }
+
+  Segment {
+    first: @first.time,
+    last: @last.time,
+    start: @first.start,
+    end: @last.end,
+    direction: @first.direction,
+    rate: @first.rate,
+    frames_read: @frames_read,
+    frames_missing: @frames_missing,
+    frames_per_second: F64(@frames_read) * F64(sample_rate) / F64(@samples_read),
+    standard,
+  }
+}
