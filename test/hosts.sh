@@ -13,3 +13,6 @@ diff hosts/cpp/demo.txt dist/demo.txt
 
 compile reader_test
 dist/reader_test
+
+compile map_test
+dist/map_test

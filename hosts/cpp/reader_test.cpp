@@ -1,8 +1,8 @@
 // Tests the built library on generated audio, against where the play head really was.
 #include <cstdio>
-#include <cstdlib>
 #include <string>
 
+#include "expect.hpp"
 #include "test_signal.hpp"
 #include "timecode_reader.hpp"
 
@@ -10,22 +10,6 @@ using namespace test_signal;
 using timecode::Event;
 using timecode::Frame;
 using timecode::to_string;
-
-// Names the case that's running, for a failure's message.
-static std::string current_case;
-
-#define EXPECT(condition) ((condition) ? void() : fail(__LINE__, #condition))
-
-static void fail(int line, const char *condition) {
-  std::printf("reader_test.cpp:%d: failed: %s (%s)\n", line, condition, current_case.c_str());
-  std::exit(1);
-}
-
-template <typename... Numbers>
-static void name_case(const char *name, Numbers... numbers) {
-  current_case = name;
-  ((current_case += " " + std::to_string(numbers)), ...);
-}
 
 static std::vector<Event> read(const Audio &audio, std::function<size_t()> next_block_size) {
   timecode::Reader reader(audio.sample_rate);
@@ -270,23 +254,6 @@ static void test_an_edit_anywhere_in_a_frame_is_one_jump() {
   }
 }
 
-// Adds bursts of silence, noise, inversion, clicks and bad numbers, and then filters and noise.
-static void damage_at_random(Audio &audio, std::mt19937 &random) {
-  std::uniform_real_distribution<double> unit;
-  if (random() % 3 == 0) low_pass(audio, 500 + 4000 * unit(random));
-  if (random() % 3 == 0) high_pass(audio, 2000 * unit(random));
-  add_noise(audio, 20 * unit(random), random());
-
-  for (int bursts = random() % 40; bursts > 0; bursts--) {
-    size_t start = random() % audio.samples.size(), length = std::pow(5000, unit(random));
-    int kind = random() % 5;
-    for (size_t i = start; i < std::min(start + length, audio.samples.size()); i++) {
-      const double damaged[] = {0, 2 * unit(random) - 1, -audio.samples[i], 1, NAN};
-      audio.samples[i] = damaged[kind];
-    }
-  }
-}
-
 static void test_damage_never_gives_a_wrong_time(int rounds) {
   size_t recorded = 0, reported = 0;
   for (int seed = 0; seed < rounds; seed++) {
@@ -450,24 +417,6 @@ static void test_a_jump_among_damage_is_reported_once(int rounds) {
   EXPECT(met > rounds / 20 && across_gaps > rounds / 4 && small > rounds / 4);
 }
 
-static std::string describe(const std::vector<Event> &events) {
-  std::string text;
-  for (const Event &event : events) {
-    char line[200];
-    if (event.kind == timecode_Event_frame) {
-      const Frame &frame = event.frame;
-      std::snprintf(line, sizeof line, "%s %d %lld %lld %a\n", to_string(frame.time).c_str(), frame.direction,
-                    (long long)frame.start, (long long)frame.end, frame.speed.is_some ? frame.speed.value : 0);
-    } else if (event.kind == timecode_Event_gap) {
-      std::snprintf(line, sizeof line, "gap %lld %lld\n", (long long)event.gap.start, (long long)event.gap.end);
-    } else {
-      std::snprintf(line, sizeof line, "jump %lld\n", (long long)event.jump.sample);
-    }
-    text += line;
-  }
-  return text;
-}
-
 static void test_blocks_make_no_difference() {
   Tape tape = Tape{thirty}.record(1, 0, 0, 0, 70).record(2, 0, 0, 0, 70);
   for (int seed = 0; seed < 10; seed++) {
@@ -480,16 +429,6 @@ static void test_blocks_make_no_difference() {
     EXPECT(describe(read(audio, [] { return 1; })) == whole);
     EXPECT(describe(read(audio, [&] { return random() % 3 * (random() % 2000); })) == whole);
   }
-}
-
-template <typename Error, typename Call>
-static bool throws(Call call) {
-  try {
-    call();
-  } catch (const Error &) {
-    return true;
-  }
-  return false;
 }
 
 static void test_misuse_is_an_exception() {

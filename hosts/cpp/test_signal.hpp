@@ -153,4 +153,21 @@ inline void cut_out(Audio &audio, size_t start, size_t end) {
   audio.head.erase(audio.head.begin() + start, audio.head.begin() + end);
 }
 
+// Adds bursts of silence, noise, inversion, clicks and bad numbers, and then filters and noise.
+inline void damage_at_random(Audio &audio, std::mt19937 &random) {
+  std::uniform_real_distribution<double> unit;
+  if (random() % 3 == 0) low_pass(audio, 500 + 4000 * unit(random));
+  if (random() % 3 == 0) high_pass(audio, 2000 * unit(random));
+  add_noise(audio, 20 * unit(random), random());
+
+  for (int bursts = random() % 40; bursts > 0; bursts--) {
+    size_t start = random() % audio.samples.size(), length = std::pow(5000, unit(random));
+    int kind = random() % 5;
+    for (size_t i = start; i < std::min(start + length, audio.samples.size()); i++) {
+      const double damaged[] = {0, 2 * unit(random) - 1, -audio.samples[i], 1, NAN};
+      audio.samples[i] = damaged[kind];
+    }
+  }
+}
+
 }  // namespace test_signal

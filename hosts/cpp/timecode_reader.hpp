@@ -1,10 +1,11 @@
-// A C++17 class around the library's C interface. timecode.h describes the events.
+// C++17 classes around the library's C interface. timecode.h describes the events and the answers.
 #pragma once
 
 #include <cstdio>
 #include <memory>
 #include <stdexcept>
 #include <string>
+#include <utility>
 #include <vector>
 
 // Otherwise the C types are hidden, and GCC warns about every class that holds one.
@@ -17,50 +18,124 @@ namespace timecode {
 
 using Event = timecode_Event;
 using Frame = timecode_Frame;
+using Segment = timecode_Segment;
 using Time = timecode_Time;
+
+namespace detail {
+
+struct Drop {
+  void operator()(timecode_Reader *reader) const {
+    timecode_drop_Reader(reader);
+    delete reader;
+  }
+  void operator()(timecode_MappingReader *reader) const {
+    timecode_drop_MappingReader(reader);
+    delete reader;
+  }
+  void operator()(timecode_RecordingMap *map) const {
+    timecode_drop_RecordingMap(map);
+    delete map;
+  }
+  void operator()(timecode_EventList *list) const { timecode_drop_EventList(list); }
+};
+
+template <typename Value>
+using Owner = std::unique_ptr<Value, Drop>;
+
+template <typename Handle>
+Owner<Handle> open(void (*build)(int64_t, Handle *), int64_t sample_rate) {
+  if (sample_rate < 1) throw std::invalid_argument("the sample rate must be positive");
+  Owner<Handle> handle(new Handle);
+  build(sample_rate, handle.get());
+  return handle;
+}
+
+template <typename Handle>
+void require_open(const Owner<Handle> &handle) {
+  if (!handle) throw std::logic_error("the reader has finished");
+}
+
+// Copies a list that the library made, and frees it.
+template <typename List>
+auto to_vector(List list) {
+  Owner<List> owner(&list);
+  return std::vector(list.data, list.data + list.size);
+}
+
+}  // namespace detail
 
 // Reads the timecode in one channel of one recording. Use it from one thread at a time.
 class Reader {
  public:
-  explicit Reader(int64_t sample_rate) {
-    if (sample_rate < 1) throw std::invalid_argument("the sample rate must be positive");
-    handle_.reset(new timecode_Reader);
-    timecode_Reader_new(sample_rate, handle_.get());
-  }
+  explicit Reader(int64_t sample_rate) : handle_(detail::open(timecode_Reader_new, sample_rate)) {}
 
   // Takes the next block of samples, and returns the events that are now settled.
   std::vector<Event> feed(const float *samples, size_t count) {
-    require_open();
-    return to_vector(timecode_Reader_feed(handle_.get(), {samples, count}));
+    detail::require_open(handle_);
+    return detail::to_vector(timecode_Reader_feed(handle_.get(), {samples, count}));
   }
 
   // Ends the recording, and returns the rest of its events. The reader can't be used afterward.
   std::vector<Event> finish() {
-    require_open();
+    detail::require_open(handle_);
     // The call frees what the handle holds, so only the handle's own memory is left to delete.
     std::unique_ptr<timecode_Reader> taken(handle_.release());
-    return to_vector(timecode_Reader_finish({taken.get()}));
+    return detail::to_vector(timecode_Reader_finish({taken.get()}));
   }
 
  private:
-  struct Drop {
-    void operator()(timecode_Reader *reader) const {
-      timecode_drop_Reader(reader);
-      delete reader;
-    }
-    void operator()(timecode_EventList *list) const { timecode_drop_EventList(list); }
+  detail::Owner<timecode_Reader> handle_;
+};
+
+// The map of a finished recording. It never changes, so copies share it, and so may threads.
+class Map {
+ public:
+  // Declaring these makes a move a copy, so there's never an empty Map for a question to crash on.
+  Map(const Map &) = default;
+  Map &operator=(const Map &) = default;
+
+  // Returns the segments, in the order of the audio.
+  std::vector<Segment> segments() const {
+    timecode_SegmentSlice segments = timecode_RecordingMap_segments(handle_.get());
+    return std::vector<Segment>(segments.data, segments.data + segments.size);
+  }
+
+ private:
+  friend class MappingReader;
+  explicit Map(std::shared_ptr<const timecode_RecordingMap> handle) : handle_(std::move(handle)) {}
+
+  std::shared_ptr<const timecode_RecordingMap> handle_;
+};
+
+// A Reader that also makes a map of the recording, and so grows with it.
+class MappingReader {
+ public:
+  struct Finished {
+    std::vector<Event> events;
+    Map map;
   };
 
-  void require_open() const {
-    if (!handle_) throw std::logic_error("the reader has finished");
+  explicit MappingReader(int64_t sample_rate) : handle_(detail::open(timecode_MappingReader_new, sample_rate)) {}
+
+  // Takes the next block of samples, and returns the events that are now settled.
+  std::vector<Event> feed(const float *samples, size_t count) {
+    detail::require_open(handle_);
+    return detail::to_vector(timecode_MappingReader_feed(handle_.get(), {samples, count}));
   }
 
-  static std::vector<Event> to_vector(timecode_EventList list) {
-    std::unique_ptr<timecode_EventList, Drop> owner(&list);
-    return std::vector<Event>(list.data, list.data + list.size);
+  // Ends the recording, and returns the rest of its events and its map. The reader can't be used afterward.
+  Finished finish() {
+    detail::require_open(handle_);
+    auto storage = std::make_unique<timecode_RecordingMap>();
+    std::unique_ptr<timecode_MappingReader> taken(handle_.release());
+    auto [events, built] = timecode_MappingReader_finish({taken.get()});
+    *storage = built;
+    detail::Owner<timecode_RecordingMap> map(storage.release());
+    return {detail::to_vector(events), Map(std::move(map))};
   }
 
-  std::unique_ptr<timecode_Reader, Drop> handle_;
+ private:
+  detail::Owner<timecode_MappingReader> handle_;
 };
 
 // Writes a time as 01:02:03:04, or as 01:02:03;04 if it's drop-frame.

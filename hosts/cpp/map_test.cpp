@@ -1,0 +1,167 @@
+// Tests the built library's map of a recording, on generated audio.
+#include <cstdio>
+#include <string>
+
+#include "expect.hpp"
+#include "test_signal.hpp"
+#include "timecode_reader.hpp"
+
+using namespace test_signal;
+using timecode::Event;
+using timecode::Map;
+using timecode::Segment;
+using timecode::to_string;
+
+// Returns the map, having checked that asking for one makes no difference to any call's events.
+static Map map_of(const Audio &audio, size_t block_size = 4096) {
+  timecode::Reader plain(audio.sample_rate);
+  timecode::MappingReader mapping(audio.sample_rate);
+  for (size_t at = 0; at < audio.samples.size(); at += block_size) {
+    const float *block = &audio.samples[at];
+    const size_t size = std::min(block_size, audio.samples.size() - at);
+    EXPECT(describe(mapping.feed(block, size)) == describe(plain.feed(block, size)));
+  }
+  auto [events, map] = mapping.finish();
+  EXPECT(describe(events) == describe(plain.finish()));
+  return map;
+}
+
+static Segment only_segment(const Map &map) {
+  EXPECT(map.segments().size() == 1);
+  return map.segments()[0];
+}
+
+static bool is_named(const Segment &segment, timecode_Standard standard) {
+  return segment.standard.is_some && segment.standard.value == standard;
+}
+
+// Returns 25 fps from 10:00:00 and this frame, without its first 480 samples.
+static Audio clip(int first_frame, int count) {
+  Audio audio = play(Tape{pal}.record(10, 0, 0, first_frame, count), 48000);
+  cut_out(audio, 0, 480);
+  return audio;
+}
+
+static void test_a_clip_that_opens_within_a_frame() {
+  name_case("clip");
+  const Map map = map_of(clip(0, 100));
+  const Segment segment = only_segment(map);
+  EXPECT(to_string(segment.first) == "10:00:00:01" && to_string(segment.last) == "10:00:03:24");
+  EXPECT(segment.start == 1440 && segment.end == 191520 && segment.direction == timecode_Direction_forward);
+  EXPECT(segment.rate.is_some && segment.rate.value == timecode_Rate_fps25);
+  EXPECT(segment.frames_read == 99 && segment.frames_missing == 0);
+  EXPECT(segment.frames_per_second == 25 && is_named(segment, timecode_Standard_fps25));
+}
+
+static void test_each_standard_is_named() {
+  const std::pair<Format, timecode_Standard> standards[] = {
+      {{timecode_Rate_fps24, 24, 24000.0 / 1001}, timecode_Standard_fps23976},
+      {film, timecode_Standard_fps24},
+      {pal, timecode_Standard_fps25},
+      {{timecode_Rate_fps30, 30, 30000.0 / 1001}, timecode_Standard_fps2997},
+      {thirty, timecode_Standard_fps30},
+      {drop_frame, timecode_Standard_fps2997_drop},
+      {{timecode_Rate_fps2997_drop, 30, 30}, timecode_Standard_fps30_drop},
+  };
+  for (const auto &[format, standard] : standards) {
+    name_case("standard", standard);
+    EXPECT(is_named(only_segment(map_of(play(Tape{format}.record(10, 0, 0, 0, 240), 48000))), standard));
+  }
+
+  name_case("off speed");
+  const Segment fast = only_segment(map_of(play(Tape{pal}.record(10, 0, 0, 0, 240), 48000, 1.01)));
+  EXPECT(std::abs(fast.frames_per_second - 25.25) < 0.0001 && !fast.standard.is_some);
+
+  const Segment slow = only_segment(map_of(play(Tape{film}.record(10, 0, 0, 0, 240), 48000, 0.999)));
+  EXPECT(is_named(slow, timecode_Standard_fps23976));
+}
+
+static void test_a_dropout_over_skipped_numbers() {
+  name_case("drop-frame dropout");
+  Audio audio = play(Tape{drop_frame}.record(0, 0, 57, 0, 180), 48000);
+  silence(audio, 88.5 * 1601.6, 91.5 * 1601.6);
+  const Map map = map_of(audio);
+  const Segment segment = only_segment(map);
+  EXPECT(segment.frames_read == 176 && segment.frames_missing == 4);
+  EXPECT(is_named(segment, timecode_Standard_fps2997_drop));
+}
+
+static void test_a_dropout_over_midnight_in_reverse() {
+  name_case("reverse dropout");
+  Audio audio = play(Tape{pal}.record(23, 59, 57, 0, 150), 48000, -1);
+  silence(audio, 141120, 146880);
+  const Map map = map_of(audio);
+  const Segment segment = only_segment(map);
+  EXPECT(to_string(segment.first) == "00:00:02:24" && to_string(segment.last) == "23:59:57:00");
+  EXPECT(segment.direction == timecode_Direction_reverse);
+  EXPECT(segment.frames_read == 146 && segment.frames_missing == 4);
+}
+
+static void test_a_long_dropout_is_bridged_only_if_it_fits() {
+  name_case("long dropout");
+  Audio audio = play(Tape{pal}.record(10, 0, 0, 0, 500), 48000);
+  silence(audio, 100.5 * 1920, 299.5 * 1920);
+  const Map bridged = map_of(audio);
+  EXPECT(only_segment(bridged).frames_missing == 200);
+
+  Audio shortened = audio;
+  cut_out(shortened, 300000, 301920);
+  timecode::Reader reader(48000);
+  std::string events = describe(reader.feed(shortened.samples.data(), shortened.samples.size()));
+  events += describe(reader.finish());
+  EXPECT(events.find("jump") == std::string::npos);
+
+  silence(audio, 100.5 * 1920, 350.5 * 1920);
+  for (const Map &map : {map_of(shortened), map_of(audio)}) {
+    EXPECT(map.segments().size() == 2);
+  }
+}
+
+static void test_a_time_that_is_recorded_twice() {
+  name_case("twice");
+  const Map map = map_of(play(Tape{pal}.record(10, 0, 0, 0, 100).record(10, 0, 2, 0, 100), 48000));
+  const std::vector<Segment> segments = map.segments();
+  EXPECT(segments.size() == 2 && segments[0].end == 192000 && segments[1].start == 192000);
+}
+
+static void test_a_clip_that_is_too_short_for_a_rate() {
+  name_case("no rate");
+  const Map map = map_of(clip(3, 15));
+  const Segment segment = only_segment(map);
+  EXPECT(segment.frames_read == 14 && !segment.rate.is_some && !segment.standard.is_some);
+}
+
+static void test_silence_has_nothing() {
+  for (size_t length : {0, 48000}) {
+    name_case("silence", length);
+    const Map map = map_of(Audio{48000, std::vector<float>(length)});
+    EXPECT(map.segments().empty());
+  }
+}
+
+static void test_misuse_is_an_exception_or_harmless() {
+  name_case("misuse");
+  EXPECT(throws<std::invalid_argument>([] { timecode::MappingReader reader(0); }));
+
+  timecode::MappingReader reader(48000);
+  EXPECT(reader.feed(nullptr, 0).empty() && reader.finish().events.empty());
+  EXPECT(throws<std::logic_error>([&] { reader.feed(nullptr, 0); }));
+  EXPECT(throws<std::logic_error>([&] { reader.finish(); }));
+
+  Map moved_from = map_of(clip(0, 100));
+  const Map moved_to = std::move(moved_from);
+  EXPECT(moved_from.segments().size() == 1 && moved_to.segments().size() == 1);
+}
+
+int main() {
+  test_a_clip_that_opens_within_a_frame();
+  test_each_standard_is_named();
+  test_a_dropout_over_skipped_numbers();
+  test_a_dropout_over_midnight_in_reverse();
+  test_a_long_dropout_is_bridged_only_if_it_fits();
+  test_a_time_that_is_recorded_twice();
+  test_a_clip_that_is_too_short_for_a_rate();
+  test_silence_has_nothing();
+  test_misuse_is_an_exception_or_harmless();
+  std::puts("All tests passed.");
+}
