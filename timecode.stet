@@ -72,9 +72,10 @@ export fn MappingReader.feed(edit self, samples: [F32]) -> List<Event> {
 
 // Ends the recording, and returns the rest of its events and its map.
 export fn MappingReader.finish(take self) -> (List<Event>, RecordingMap) {
+  sample_count = @reader.scanner.sample_count
   events = (take @reader).finish()
   @mapper.add(events)
-  (events, (take @mapper).finish())
+  (events, (take @mapper).finish(sample_count))
 }
 
 // The rest is for the proof that blocks make no difference.

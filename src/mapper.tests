@@ -1,6 +1,7 @@
 import ./counting { Rate, Time }
 import ./fixtures { at, drop_at, times_from }
 import ./framer { Direction }
+import ./recording_map { Instant }
 import ./sighting { Sighting }
 import ./tracker { Tracker }
 
@@ -18,8 +19,9 @@ fn played(times: [Time], start: Size, length: Size, way: Direction = :forward) -
 fn map_of(sightings: [Sighting], closing_gap: Size = 0, sample_rate: Int = 2500) -> RecordingMap {
   var tracker = Tracker(sample_rate), mapper = Mapper(sample_rate)
   for sighting in sightings { mapper.add(tracker.add(sighting)) }
-  mapper.add(tracker.finish((sightings.last()?.end else 0) + closing_gap))
-  mapper.finish()
+  sample_count = (sightings.last()?.end else 0) + closing_gap
+  mapper.add(tracker.finish(sample_count))
+  mapper.finish(sample_count)
 }
 
 // Returns 40 frames on each side of a gap. The missing ones begin just before midnight.
@@ -108,4 +110,56 @@ test "a jump or a turn ends a segment" {
   start = each(4000, 5000)
   next = each(played(times[5..45], start, 100), played(times[..40], start, 100, :reverse))
   expect counts(map_of(played(times[..40], 0, 100) + next)) == [(40, 0), (40, 0)]
+}
+
+test "a sample in a reported frame is read, and in reverse its fraction counts from the end" {
+  times = times_from(at(0, 0, 1, 0), 40, :fps25)
+  (way, sample) = each((Direction.forward, 325), (Direction.reverse, 3674))
+  expected = Instant { time: at(0, 0, 1, 3), fraction: 0.25, count: 28, source: :read }
+  expect map_of(played(times, 0, 100, way)).time_at(sample) == expected
+}
+
+test "missing frames share their gap, with each boundary rounded down" {
+  way = each(Direction.all)
+  map = map_of(with_gap(3, 311, (100, 100), way))
+  estimates = List.filled_by(311, i => map.time_at(4000 + i)).filter_map(instant => instant)
+  frames = estimates.chunks_by(instant => instant.time).list()
+  expect frames.map(frame => frame.size) == [103, 104, 104]
+  expect estimates.all(instant => instant.source is :estimated)
+
+  counts: List<Int?> = [2_159_998, 2_159_999, 0]
+  expect frames.map(frame => frame[0].count)
+    == if way is :forward { counts } else { counts.reversed() }
+}
+
+test "each end is estimated for 25 frames, at the length of the frame that's nearest" {
+  times = times_from(drop_at(0, 0, 59, 20), 90, :fps2997_drop)
+  map = map_of(played(times[25..45], 3000, 100) + played(times[45..65], 5000, 80), 3000)
+  expect map.time_at(each(499, 8600)) is none
+  expect map.time_at(500)?.time == times[0] and map.time_at(8599)?.time == times[89]
+  expect map.time_at(each(500, 2999, 6600, 8599))?.source == :estimated
+}
+
+test "an estimate that's cut off keeps its fraction, and ends with the recording" {
+  map = map_of(played(times_from(at(0, 0, 0, 0), 40, :fps25), 30, 100, :reverse), 51)
+  expect map.time_at(0)
+    == Instant { time: at(0, 0, 1, 15), fraction: 0.29, count: 40, source: :estimated }
+  expect map.time_at(4080)
+    == Instant { time: at(23, 59, 59, 24), fraction: 0.49, count: 2_159_999, source: :estimated }
+  expect map.time_at(each(-1, 4081, Int.min_value(), Int.max_value())) is none
+}
+
+test "nothing is estimated in a gap that holds a jump or a turn" {
+  times = times_from(at(1, 0, 0, 0), 95, :fps25)
+  next = each(played(times[55..], 5000, 100), played(times[11..51], 5000, 100, :reverse))
+  map = map_of(played(times[..40], 0, 100) + next)
+  expect List.filled_by(1000, i => map.time_at(4000 + i)).all(instant => instant is none)
+}
+
+test "an end isn't estimated from a frame with no rate, even if others have one" {
+  short = times_from(at(7, 0, 0, 5), 5, :fps25)
+  times = short + times_from(at(1, 0, 0, 0), 40, :fps25) + short
+  map = map_of(played(times, 50, 100), 50)
+  expect map.time_at(each(49, 5050)) is none
+  expect map.time_at(50) == Instant { time: short[0], fraction: 0.0, count: none, source: :read }
 }

@@ -1,13 +1,52 @@
 // Answers questions about a finished recording.
 
+import ./counting { Time }
 import ./segment { Segment }
+import ./span { Source, Span }
+
+// The time at one sample.
+pub data Instant {
+  time: Time,
+  // How far through that frame's time the sample lies, from 0 up to 1, in either direction of play.
+  fraction: F64,
+  // How many frames come between midnight and this one. This is none without a rate.
+  count: Int?,
+  source: Source,
+}
 
 // The map of a finished recording.
-pub type RecordingMap { segment_list: List<Segment> }
+pub type RecordingMap {
+  sample_count: Size,
+  segment_list: List<Segment>,
+  // These are in the order of the audio.
+  spans: List<Span>,
+}
 
-pub fn RecordingMap.new(take segments: List<Segment>) -> RecordingMap {
-  RecordingMap { segment_list: segments }
+pub fn RecordingMap.new(
+  sample_count: Size,
+  take segments: List<Segment>,
+  take spans: List<Span>,
+) -> RecordingMap {
+  RecordingMap { sample_count, segment_list: segments, spans }
 }
 
 // Returns the segments, in the order of the audio. Each reported frame is in just one.
 export fn RecordingMap.segments(self) -> [Segment] { @segment_list }
+
+// Returns the time at any sample, or none if it's unknown.
+export fn RecordingMap.time_at(self, sample: Int) -> Instant? {
+  if not 0 <= sample < @sample_count { return none }
+
+  span = try @spans.get(@spans.partition_point(span => span.end <= sample))
+  if span.start <= sample { instant_in(span, sample) } else { none }
+}
+
+fn instant_in(span: Span, sample: Int) -> Instant {
+  played = if span.direction is :forward { sample - span.start } else { span.end - 1 - sample }
+  Instant {
+    time: span.time,
+    fraction: F64(played) / F64(span.end - span.start),
+    count: span.rate.map(rate => span.time.position(rate)),
+    source: span.source,
+  }
+}

@@ -35,6 +35,20 @@ static bool is_named(const Segment &segment, timecode_Standard standard) {
   return segment.standard.is_some && segment.standard.value == standard;
 }
 
+static const char *name_of(timecode_Source source) { return source == timecode_Source_read ? "read" : "estimated"; }
+
+// Describes the time at a sample, with its fraction to two places.
+static std::string at(const Map &map, int64_t sample) {
+  const std::optional<timecode::Instant> instant = map.time_at(sample);
+  if (!instant) return "unknown";
+
+  char text[100];
+  const std::string count = instant->count.is_some ? std::to_string(instant->count.value) : "none";
+  std::snprintf(text, sizeof text, "%s at %.2f, count %s, %s", to_string(instant->time).c_str(), instant->fraction,
+                count.c_str(), name_of(instant->source));
+  return text;
+}
+
 // Returns 25 fps from 10:00:00 and this frame, without its first 480 samples.
 static Audio clip(int first_frame, int count) {
   Audio audio = play(Tape{pal}.record(10, 0, 0, first_frame, count), 48000);
@@ -51,6 +65,20 @@ static void test_a_clip_that_opens_within_a_frame() {
   EXPECT(segment.rate.is_some && segment.rate.value == timecode_Rate_fps25);
   EXPECT(segment.frames_read == 99 && segment.frames_missing == 0);
   EXPECT(segment.frames_per_second == 25 && is_named(segment, timecode_Standard_fps25));
+
+  EXPECT(at(map, 0) == "10:00:00:00 at 0.25, count 900000, estimated");
+  EXPECT(at(map, 2400) == "10:00:00:01 at 0.50, count 900001, read");
+  EXPECT(at(map, -1) == "unknown" && at(map, 191520) == "unknown");
+  EXPECT(at(map, INT64_MIN) == "unknown" && at(map, INT64_MAX) == "unknown");
+}
+
+static void test_a_clip_that_opens_with_silence() {
+  name_case("opening silence");
+  Audio audio = clip(0, 100);
+  audio.samples.insert(audio.samples.begin(), 96000, 0);
+  const Map map = map_of(audio);
+  EXPECT(at(map, 50400) == "09:59:59:01 at 0.50, count 899976, estimated");
+  EXPECT(at(map, 49000) == "unknown");
 }
 
 static void test_each_standard_is_named() {
@@ -84,6 +112,7 @@ static void test_a_dropout_over_skipped_numbers() {
   const Segment segment = only_segment(map);
   EXPECT(segment.frames_read == 176 && segment.frames_missing == 4);
   EXPECT(is_named(segment, timecode_Standard_fps2997_drop));
+  EXPECT(at(map, 145000) == "00:01:00;02 at 0.53, count 1800, estimated");
 }
 
 static void test_a_dropout_over_midnight_in_reverse() {
@@ -95,6 +124,8 @@ static void test_a_dropout_over_midnight_in_reverse() {
   EXPECT(to_string(segment.first) == "00:00:02:24" && to_string(segment.last) == "23:59:57:00");
   EXPECT(segment.direction == timecode_Direction_reverse);
   EXPECT(segment.frames_read == 146 && segment.frames_missing == 4);
+  EXPECT(at(map, 142559) == "00:00:00:00 at 0.75, count 0, estimated");
+  EXPECT(at(map, 144960) == "23:59:59:24 at 0.50, count 2159999, estimated");
 }
 
 static void test_a_long_dropout_is_bridged_only_if_it_fits() {
@@ -103,6 +134,7 @@ static void test_a_long_dropout_is_bridged_only_if_it_fits() {
   silence(audio, 100.5 * 1920, 299.5 * 1920);
   const Map bridged = map_of(audio);
   EXPECT(only_segment(bridged).frames_missing == 200);
+  EXPECT(at(bridged, 384960) == "10:00:08:00 at 0.50, count 900200, estimated");
 
   Audio shortened = audio;
   cut_out(shortened, 300000, 301920);
@@ -113,7 +145,7 @@ static void test_a_long_dropout_is_bridged_only_if_it_fits() {
 
   silence(audio, 100.5 * 1920, 350.5 * 1920);
   for (const Map &map : {map_of(shortened), map_of(audio)}) {
-    EXPECT(map.segments().size() == 2);
+    EXPECT(map.segments().size() == 2 && at(map, 384960) == "unknown");
   }
 }
 
@@ -129,6 +161,8 @@ static void test_a_clip_that_is_too_short_for_a_rate() {
   const Map map = map_of(clip(3, 15));
   const Segment segment = only_segment(map);
   EXPECT(segment.frames_read == 14 && !segment.rate.is_some && !segment.standard.is_some);
+  EXPECT(at(map, 2400) == "10:00:00:04 at 0.50, count none, read");
+  EXPECT(at(map, 0) == "unknown");
 }
 
 static void test_silence_has_nothing() {
@@ -136,6 +170,7 @@ static void test_silence_has_nothing() {
     name_case("silence", length);
     const Map map = map_of(Audio{48000, std::vector<float>(length)});
     EXPECT(map.segments().empty());
+    for (int64_t sample = -1; sample <= 48000; sample++) EXPECT(!map.time_at(sample));
   }
 }
 
@@ -155,6 +190,7 @@ static void test_misuse_is_an_exception_or_harmless() {
 
 int main() {
   test_a_clip_that_opens_within_a_frame();
+  test_a_clip_that_opens_with_silence();
   test_each_standard_is_named();
   test_a_dropout_over_skipped_numbers();
   test_a_dropout_over_midnight_in_reverse();

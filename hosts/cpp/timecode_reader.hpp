@@ -1,8 +1,10 @@
 // C++17 classes around the library's C interface. timecode.h describes the events and the answers.
 #pragma once
 
+#include <algorithm>
 #include <cstdio>
 #include <memory>
+#include <optional>
 #include <stdexcept>
 #include <string>
 #include <utility>
@@ -18,6 +20,7 @@ namespace timecode {
 
 using Event = timecode_Event;
 using Frame = timecode_Frame;
+using Instant = timecode_Instant;
 using Segment = timecode_Segment;
 using Time = timecode_Time;
 
@@ -97,7 +100,17 @@ class Map {
   // Returns the segments, in the order of the audio.
   std::vector<Segment> segments() const {
     timecode_SegmentSlice segments = timecode_RecordingMap_segments(handle_.get());
-    return std::vector<Segment>(segments.data, segments.data + segments.size);
+    // With the constructor that takes a range, GCC 12 gives callers a false warning about freeing.
+    std::vector<Segment> copied(segments.size);
+    std::copy_n(segments.data, segments.size, copied.begin());
+    return copied;
+  }
+
+  // Returns the time at any sample, or nothing if it's unknown.
+  std::optional<Instant> time_at(int64_t sample) const {
+    timecode_InstantOrNone instant = timecode_RecordingMap_time_at(handle_.get(), sample);
+    if (!instant.is_some) return std::nullopt;
+    return instant.value;
   }
 
  private:
