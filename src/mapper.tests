@@ -1,6 +1,7 @@
 import ./counting { Rate, Time }
 import ./fixtures { at, drop_at, times_from }
 import ./framer { Direction }
+import ./place_index { Place }
 import ./recording_map { Instant }
 import ./sighting { Sighting }
 import ./tracker { Tracker }
@@ -162,4 +163,53 @@ test "an end isn't estimated from a frame with no rate, even if others have one"
   map = map_of(played(times, 50, 100), 50)
   expect map.time_at(each(49, 5050)) is none
   expect map.time_at(50) == Instant { time: short[0], fraction: 0.0, count: none, source: :read }
+}
+
+fn places(map: RecordingMap, time: Time) -> List<Place> {
+  map.places_of(time.hours, time.minutes, time.seconds, time.frames, time.is_drop_frame)
+}
+
+test "a time has each of its places, in order, and trimmed to the recording" {
+  times = times_from(at(1, 0, 0, 0), 41, :fps25)
+  there = played(times[1..], 30, 100)
+  back = played(times[..40], 4030, 100, :reverse)
+  map = map_of(there + back + played(times[1..], 8030, 100, :reverse), 60)
+  expect places(map, times[0]) == [
+    Place { start: 0, end: 30, source: :estimated },
+    Place { start: 7930, end: 8030, source: :read },
+    Place { start: 12_030, end: 12_090, source: :estimated },
+  ]
+}
+
+test "a frame that lies just outside the recording has no place" {
+  map = map_of(played(times_from(at(1, 0, 0, 2), 40, :fps25), 100, 100), 100)
+  expect places(map, each(at(1, 0, 0, 1), at(1, 0, 1, 17))).size == 1
+  expect places(map, each(at(1, 0, 0, 0), at(1, 0, 1, 18))).is_empty()
+}
+
+test "a frame with no rate has a place" {
+  map = map_of(played(times_from(at(1, 0, 0, 5), 3, :fps25), 0, 100))
+  expect places(map, at(1, 0, 0, 6)) == [Place { start: 100, end: 200, source: :read }]
+}
+
+test "a time that can't exist, or has the other flag, has no places" {
+  plain = map_of(played(times_from(at(0, 0, 59, 0), 60, :fps25), 0, 100))
+  dropping = map_of(played(times_from(drop_at(0, 0, 59, 0), 60, :fps2997_drop), 0, 100))
+  expect places(plain, each(at(0, 0, 59, 25), drop_at(0, 0, 59, 5))).is_empty()
+  expect places(dropping, each(drop_at(0, 1, 0, 0), at(0, 0, 59, 5))).is_empty()
+}
+
+test "a field that's out of range doesn't carry into the next" {
+  first = each(at(23, 59, 59, 0), at(0, 0, 59, 0), at(0, 59, 59, 0))
+  map = map_of(played(times_from(first, 90, :fps30), 0, 100))
+  (hours, minutes, seconds, frames) = each(
+    (24, 0, 0, 0),
+    (-1, 59, 59, 0),
+    (0, 60, 0, 0),
+    (0, 0, 60, 0),
+    (0, 0, 0, 30),
+    (0, 0, 1, -1),
+    (Int.max_value(), Int.min_value(), Int.max_value(), Int.min_value()),
+  )
+  expect map.places_of(hours, minutes, seconds, frames, false).is_empty()
 }

@@ -1,6 +1,7 @@
 // Answers questions about a finished recording.
 
-import ./counting { Time }
+import ./counting { FrameNumber, Hour, Minute, Second, Time }
+import ./place_index { Place, PlaceIndex }
 import ./segment { Segment }
 import ./span { Source, Span }
 
@@ -20,6 +21,7 @@ pub type RecordingMap {
   segment_list: List<Segment>,
   // These are in the order of the audio.
   spans: List<Span>,
+  index: PlaceIndex,
 }
 
 pub fn RecordingMap.new(
@@ -27,7 +29,8 @@ pub fn RecordingMap.new(
   take segments: List<Segment>,
   take spans: List<Span>,
 ) -> RecordingMap {
-  RecordingMap { sample_count, segment_list: segments, spans }
+  index = PlaceIndex(spans, sample_count)
+  RecordingMap { sample_count, segment_list: segments, spans, index }
 }
 
 // Returns the segments, in the order of the audio. Each reported frame is in just one.
@@ -49,4 +52,23 @@ fn instant_in(span: Span, sample: Int) -> Instant {
     count: span.rate.map(rate => span.time.position(rate)),
     source: span.source,
   }
+}
+
+// Returns every place that has this time, in the order of the audio. It takes any numbers, where a
+// Time that was out of range would stop the call.
+export fn RecordingMap.places_of(
+  self,
+  hours: Int,
+  minutes: Int,
+  seconds: Int,
+  frames: Int,
+  is_drop_frame: Bool,
+) -> List<Place> {
+  @index.find(Time {
+    hours: Hour.of(hours) else return [],
+    minutes: Minute.of(minutes) else return [],
+    seconds: Second.of(seconds) else return [],
+    frames: FrameNumber.of(frames) else return [],
+    is_drop_frame,
+  })
 }

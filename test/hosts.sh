@@ -4,7 +4,7 @@ set -eu
 
 stet build --lib c timecode.stet -o dist/c
 compile() {
-  c++ -std=c++17 -O2 -Wall -Wextra -Werror -Idist/c "hosts/cpp/$1.cpp" dist/c/libtimecode.a -o "dist/$1"
+  c++ -std=c++17 -O2 -pthread -Wall -Wextra -Werror -Idist/c "hosts/cpp/$1.cpp" dist/c/libtimecode.a -o "dist/$1"
 }
 
 compile demo

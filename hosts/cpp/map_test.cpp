@@ -1,6 +1,7 @@
 // Tests the built library's map of a recording, on generated audio.
 #include <cstdio>
 #include <string>
+#include <thread>
 
 #include "expect.hpp"
 #include "test_signal.hpp"
@@ -49,6 +50,15 @@ static std::string at(const Map &map, int64_t sample) {
   return text;
 }
 
+static std::string where(const Map &map, const Time &time) {
+  std::string text;
+  for (const timecode::Place &place : map.places_of(time)) {
+    text += text.empty() ? "" : ", ";
+    text += std::to_string(place.start) + " to " + std::to_string(place.end) + " " + name_of(place.source);
+  }
+  return text;
+}
+
 // Returns 25 fps from 10:00:00 and this frame, without its first 480 samples.
 static Audio clip(int first_frame, int count) {
   Audio audio = play(Tape{pal}.record(10, 0, 0, first_frame, count), 48000);
@@ -70,6 +80,8 @@ static void test_a_clip_that_opens_within_a_frame() {
   EXPECT(at(map, 2400) == "10:00:00:01 at 0.50, count 900001, read");
   EXPECT(at(map, -1) == "unknown" && at(map, 191520) == "unknown");
   EXPECT(at(map, INT64_MIN) == "unknown" && at(map, INT64_MAX) == "unknown");
+  EXPECT(where(map, {10, 0, 0, 0, false}) == "0 to 1440 estimated");
+  EXPECT(where(map, {9, 59, 59, 24, false}) == "");
 }
 
 static void test_a_clip_that_opens_with_silence() {
@@ -113,6 +125,8 @@ static void test_a_dropout_over_skipped_numbers() {
   EXPECT(segment.frames_read == 176 && segment.frames_missing == 4);
   EXPECT(is_named(segment, timecode_Standard_fps2997_drop));
   EXPECT(at(map, 145000) == "00:01:00;02 at 0.53, count 1800, estimated");
+  EXPECT(where(map, {0, 1, 0, 2, true}) == "144144 to 145745 estimated");
+  EXPECT(where(map, {0, 1, 0, 0, true}) == "" && where(map, {0, 1, 0, 2, false}) == "");
 }
 
 static void test_a_dropout_over_midnight_in_reverse() {
@@ -154,6 +168,7 @@ static void test_a_time_that_is_recorded_twice() {
   const Map map = map_of(play(Tape{pal}.record(10, 0, 0, 0, 100).record(10, 0, 2, 0, 100), 48000));
   const std::vector<Segment> segments = map.segments();
   EXPECT(segments.size() == 2 && segments[0].end == 192000 && segments[1].start == 192000);
+  EXPECT(where(map, {10, 0, 3, 0, false}) == "144000 to 145920 read, 240000 to 241920 read");
 }
 
 static void test_a_clip_that_is_too_short_for_a_rate() {
@@ -172,6 +187,33 @@ static void test_silence_has_nothing() {
     EXPECT(map.segments().empty());
     for (int64_t sample = -1; sample <= 48000; sample++) EXPECT(!map.time_at(sample));
   }
+}
+
+static void test_no_time_crashes_a_question() {
+  name_case("out of range");
+  const Map map = map_of(clip(0, 100));
+  for (int64_t Time::*field : {&Time::hours, &Time::minutes, &Time::seconds, &Time::frames}) {
+    for (int64_t value : std::initializer_list<int64_t>{INT64_MIN, -1, 25, 30, 60, INT64_MAX}) {
+      Time time{10, 0, 1, 0, false};
+      time.*field = value;
+      EXPECT(map.places_of(time).empty());
+    }
+  }
+}
+
+static void test_threads_can_share_a_map() {
+  name_case("threads");
+  const Map map = map_of(clip(0, 100));
+  std::vector<std::thread> threads;
+  for (int first = 0; first < 4; first++) {
+    threads.emplace_back([map, first] {
+      for (int64_t sample = first; sample < 191520; sample += 2) {
+        const timecode::Place place = map.places_of(map.time_at(sample).value().time).at(0);
+        EXPECT(place.start <= sample && sample < place.end && map.segments().size() == 1);
+      }
+    });
+  }
+  for (std::thread &thread : threads) thread.join();
 }
 
 static void test_misuse_is_an_exception_or_harmless() {
@@ -198,6 +240,8 @@ int main() {
   test_a_time_that_is_recorded_twice();
   test_a_clip_that_is_too_short_for_a_rate();
   test_silence_has_nothing();
+  test_no_time_crashes_a_question();
+  test_threads_can_share_a_map();
   test_misuse_is_an_exception_or_harmless();
   std::puts("All tests passed.");
 }

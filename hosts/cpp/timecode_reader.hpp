@@ -21,6 +21,7 @@ namespace timecode {
 using Event = timecode_Event;
 using Frame = timecode_Frame;
 using Instant = timecode_Instant;
+using Place = timecode_Place;
 using Segment = timecode_Segment;
 using Time = timecode_Time;
 
@@ -40,6 +41,7 @@ struct Drop {
     delete map;
   }
   void operator()(timecode_EventList *list) const { timecode_drop_EventList(list); }
+  void operator()(timecode_PlaceList *list) const { timecode_drop_PlaceList(list); }
 };
 
 template <typename Value>
@@ -111,6 +113,12 @@ class Map {
     timecode_InstantOrNone instant = timecode_RecordingMap_time_at(handle_.get(), sample);
     if (!instant.is_some) return std::nullopt;
     return instant.value;
+  }
+
+  // Returns every place that has this time, in the order of the audio. One that can't exist has none.
+  std::vector<Place> places_of(const Time &time) const {
+    return detail::to_vector(timecode_RecordingMap_places_of(handle_.get(), time.hours, time.minutes, time.seconds,
+                                                             time.frames, time.is_drop_frame));
   }
 
  private:
