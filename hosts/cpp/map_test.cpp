@@ -189,6 +189,38 @@ static void test_silence_has_nothing() {
   }
 }
 
+// Play is steady here, so an estimate has to be as true as a reading.
+static void test_damaged_recordings_are_mapped_truly() {
+  int64_t estimated = 0, unknown = 0;
+  for (int seed = 0; seed < 200; seed++) {
+    name_case("damage", seed);
+    std::mt19937 random(seed);
+    const Format formats[] = {film, pal, thirty, drop_frame};
+    const Tape tape = Tape{formats[seed % 4]}.record(23, 58 + random() % 2, 58, 5, 120);
+    const double speed = 0.5 + random() % 150 / 100.0;
+    Audio audio = play(tape, 48000, random() % 2 ? speed : -speed);
+    cut_out(audio, 0, random() % 2000);
+    damage_at_random(audio, random);
+
+    const Map map = map_of(audio, 1 + random() % 10000);
+    for (int64_t sample = 0; sample < int64_t(audio.samples.size()); sample += 97) {
+      const std::optional<timecode::Instant> instant = map.time_at(sample);
+      unknown += !instant;
+      if (!instant) continue;
+
+      const std::vector<timecode::Place> places = map.places_of(instant->time);
+      EXPECT(places.size() == 1 && places[0].start <= sample && sample < places[0].end);
+      EXPECT(places[0].source == instant->source);
+      estimated += instant->source == timecode_Source_estimated;
+
+      // This is the middle of the frame, by the map's account.
+      const double middle = audio.head[sample] + 0.5 - instant->fraction;
+      EXPECT(to_string(instant->time) == to_string(tape.times.at(middle)));
+    }
+  }
+  EXPECT(estimated > 10000 && unknown > 10000);
+}
+
 static void test_no_time_crashes_a_question() {
   name_case("out of range");
   const Map map = map_of(clip(0, 100));
@@ -240,6 +272,7 @@ int main() {
   test_a_time_that_is_recorded_twice();
   test_a_clip_that_is_too_short_for_a_rate();
   test_silence_has_nothing();
+  test_damaged_recordings_are_mapped_truly();
   test_no_time_crashes_a_question();
   test_threads_can_share_a_map();
   test_misuse_is_an_exception_or_harmless();
