@@ -213,3 +213,21 @@ test "a field that's out of range doesn't carry into the next" {
   )
   expect map.places_of(hours, minutes, seconds, frames, false).is_empty()
 }
+
+// slow/map_day.sh does this from audio. Here, a search of every frame would run out of time.
+test "a 13-hour day of 4,680 takes answers 100,000 of each question" {
+  set_time_limit(120s)
+  var sightings = List<Sighting>()
+  for second in 0..13 * 3600 by 10 {
+    first = at(second / 3600, second / 60 % 60, second % 60, 1)
+    sightings.append(played(times_from(first, 249, :fps25), sightings.size * 1920, 1920))
+  }
+
+  map = map_of(sightings, 0, 48_000)
+  expect map.segments().size == 4680
+  for i in 0..100_000 {
+    Sighting { time, start, end, .. } = sightings[i * 7919 % sightings.size]
+    expect map.time_at(start)?.time == time
+    expect places(map, time) == [Place { start, end, source: :read }]
+  }
+}
