@@ -53,11 +53,14 @@ pub fn Time.is_just_before(self, later: Time, rate: Rate) -> Bool {
 
 // Returns the time that's this many frames later, or if that's negative, earlier.
 pub fn Time.moved_by(self, count: i32, rate: Rate) -> Time {
+  claim is_label(result, rate) and is_later_by(self, result, count, rate)
+
   time_at_position((@position(rate) + count).floor_mod(rate.frames_per_day), rate)
 }
 
 fn time_at_position(position: Int, rate: Rate) -> Time {
   require 0 <= position < rate.frames_per_day
+  claim is_label(result, rate) and result.position(rate) == position
 
   is_drop_frame = rate is :fps2997_drop
   number = position + if is_drop_frame { numbers_skipped_by(position) } else { 0 }

@@ -3,7 +3,7 @@
 import ./counting { FrameNumber, Hour, Minute, Second, Time }
 import ./place_index { Place, PlaceIndex }
 import ./segment { Segment }
-import ./span { Source, Span }
+import ./span { Source, Span, lie_in_order }
 
 // The time at one sample.
 pub data Instant {
@@ -23,21 +23,40 @@ pub type RecordingMap {
   spans: List<Span>,
   index: PlaceIndex,
 }
+  claim lie_in_order(@spans, 0, @sample_count)
+  claim @index.is_of(@spans, @sample_count)
 
 pub fn RecordingMap.new(
   sample_count: Size,
   take segments: List<Segment>,
   take spans: List<Span>,
 ) -> RecordingMap {
+  proved require lie_in_order(spans, 0, sample_count)
+
   index = PlaceIndex(spans, sample_count)
   RecordingMap { sample_count, segment_list: segments, spans, index }
 }
 
 // Returns the segments, in the order of the audio. Each reported frame is in just one.
-export fn RecordingMap.segments(self) -> [Segment] { @segment_list }
+export fn RecordingMap.segments(self) -> [Segment] {
+  claim never panics
+
+  @segment_list
+}
 
 // Returns the time at any sample, or none if it's unknown.
 export fn RecordingMap.time_at(self, sample: Int) -> Instant? {
+  claim (result is not none)
+    == (0 <= sample < @sample_count and any span in @spans { span.has(sample) })
+  claim every span in @spans {
+    if result is some(instant) and span.has(sample) {
+      instant.time == span.time and instant.source == span.source
+    }
+  }
+
+  claim never panics
+  claim terminates
+
   if not 0 <= sample < @sample_count { return none }
 
   span = try @spans.get(@spans.partition_point(span => span.end <= sample))
@@ -45,6 +64,8 @@ export fn RecordingMap.time_at(self, sample: Int) -> Instant? {
 }
 
 fn instant_in(span: Span, sample: Int) -> Instant {
+  require span.start <= sample < span.end
+
   played = if span.direction is :forward { sample - span.start } else { span.end - 1 - sample }
   Instant {
     time: span.time,
@@ -64,6 +85,10 @@ export fn RecordingMap.places_of(
   frames: Int,
   is_drop_frame: Bool,
 ) -> List<Place> {
+  claim every i in 1..result.size { result[i - 1].end <= result[i].start }
+  claim never panics
+  claim terminates
+
   @index.find(Time {
     hours: Hour.of(hours) else return [],
     minutes: Minute.of(minutes) else return [],
@@ -71,4 +96,13 @@ export fn RecordingMap.places_of(
     frames: FrameNumber.of(frames) else return [],
     is_drop_frame,
   })
+}
+
+// A sample has a time exactly when it's in one of that time's places, and then they agree on
+// whether it was read.
+pub proof fn answers_agree(map: RecordingMap, sample: Int, time: Time, source: Source) {
+  spec places =
+    map.places_of(time.hours, time.minutes, time.seconds, time.frames, time.is_drop_frame)
+  claim (map.time_at(sample) is some(instant) and instant.time == time and instant.source == source)
+    == any place in places { place.has(sample) and place.source == source }
 }

@@ -8,14 +8,27 @@ import ./timeline { Frame }
 // Whether a frame was read from the audio, or estimated from the frames near it.
 pub type Source = read | estimated
 
-// One frame's samples. At either end of the recording, an estimate may reach outside it.
+// At either end of the recording, an estimate may reach outside it by less than a frame.
+type Boundary = Int where -(1 << 56) <= it <= 1 << 57
+
+// One frame, which covers the samples in `start..end`.
 pub data Span {
   time: Time,
   rate: Rate?,
   direction: Direction,
   source: Source,
-  start: Int,
-  end: Int,
+  start: Boundary,
+  end: Boundary,
+} where start < end
+
+pub spec fn Span.has(self, sample: Int) -> Bool { @start <= sample < @end }
+
+// The spans are in order and don't overlap, and each has some of the samples in `start..end`.
+pub spec fn lie_in_order(spans: [Span], start: Int, end: Int) -> Bool {
+  (every span in spans { start < span.end and span.start < end })
+    and (every j in 0..spans.size {
+      every i in 0..j { spans[i].end <= spans[j].start }
+    })
 }
 
 // An estimate at either end of the recording goes no further than this from a frame that was read.
