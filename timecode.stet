@@ -2,6 +2,7 @@
 
 must only panic explicitly
 
+import ./src/map_rules { is_honest }
 import ./src/mapper { Mapper }
 import ./src/recording_map { RecordingMap }
 import ./src/rules { keeps_the_rules }
@@ -58,13 +59,22 @@ export fn Reader.finish(take self) -> List<Event> {
 
 // A Reader that also makes a map of the recording, and so grows with it.
 pub type MappingReader { reader: Reader, mapper: Mapper }
+  claim identical(@mapper.history, @reader.history())
 
 export fn MappingReader.new(sample_rate: SampleRate) -> MappingReader {
+  claim identical(result.reader, Reader(sample_rate))
+  claim never panics
+
   MappingReader { reader: Reader(sample_rate), mapper: Mapper(sample_rate) }
 }
 
 // Takes the next block of samples, and returns the same events as a Reader.
 export fn MappingReader.feed(edit self, samples: [F32]) -> List<Event> {
+  claim identical(@reader.history(), old @reader.history() + result)
+  claim identical(@reader, after(old @reader, samples))
+  claim never panics except [too_many_samples]
+  claim terminates
+
   events = @reader.feed(samples)
   @mapper.add(events)
   events
@@ -72,6 +82,17 @@ export fn MappingReader.feed(edit self, samples: [F32]) -> List<Event> {
 
 // Ends the recording, and returns the rest of its events and its map.
 export fn MappingReader.finish(take self) -> (List<Event>, RecordingMap) {
+  spec all = old @reader.history() + result.0
+  claim identical(result.0, (old @reader).finish())
+  claim keeps_the_rules(all, old @reader.scanner.sample_count)
+  claim every sample: Int { is_honest(result.1.time_at(sample), sample, all) }
+  claim every sample: Int {
+    if result.1.time_at(sample) is not none { 0 <= sample < old @reader.scanner.sample_count }
+  }
+
+  claim never panics
+  claim terminates
+
   sample_count = @reader.scanner.sample_count
   events = (take @reader).finish()
   @mapper.add(events)

@@ -17,10 +17,10 @@ pub data Instant {
 
 // The map of a finished recording.
 pub type RecordingMap {
-  sample_count: Size,
+  pub readonly sample_count: Size,
   segment_list: List<Segment>,
   // These are in the order of the audio.
-  spans: List<Span>,
+  pub readonly spans: List<Span>,
   index: PlaceIndex,
 }
   claim lie_in_order(@spans, 0, @sample_count)
@@ -32,6 +32,7 @@ pub fn RecordingMap.new(
   take spans: List<Span>,
 ) -> RecordingMap {
   proved require lie_in_order(spans, 0, sample_count)
+  claim result.spans == spans and result.sample_count == sample_count
 
   index = PlaceIndex(spans, sample_count)
   RecordingMap { sample_count, segment_list: segments, spans, index }

@@ -15,7 +15,7 @@ pub spec fn keeps_the_rules(events: [Event], sample_count: Int) -> Bool {
 }
 
 // A jump lies between two samples, and covers none.
-spec fn start_of(event: Event) -> Int {
+pub spec fn start_of(event: Event) -> Int {
   match event {
     :frame(frame) => frame.start
     :gap(gap) => gap.start
@@ -23,7 +23,7 @@ spec fn start_of(event: Event) -> Int {
   }
 }
 
-spec fn end_of(event: Event) -> Int {
+pub spec fn end_of(event: Event) -> Int {
   match event {
     :frame(frame) => frame.end
     :gap(gap) => gap.end

@@ -25,13 +25,20 @@ pub data Segment {
   standard: Standard?,
 }
 
-const max_missing = 250
+pub const max_missing = 250
 
 pub type Missing = Int where 0 <= it <= max_missing
 
 // Takes two frames with no jump between them. Returns how many are missing there, or none if the
 // second begins a new segment.
 pub fn missing_between(before: Frame, after: Frame) -> Missing? {
+  proved require before.end <= after.start
+  claim if result is some(missing) {
+    before.direction == after.direction
+      and before.rate == after.rate
+      and before.end + missing <= after.start
+  }
+
   if before.direction != after.direction or before.rate != after.rate { return none }
 
   gap = after.start - before.end
@@ -59,6 +66,8 @@ pub type OpenSegment {
   frames_missing: Size = 0,
   samples_read: Size,
 }
+  // So none of the counts can overflow.
+  claim @frames_read <= @samples_read and @samples_read + @frames_missing <= @last.end
 
 pub fn OpenSegment.new(frame: Frame) -> OpenSegment {
   OpenSegment { first: frame, last: frame, samples_read: frame.end - frame.start }
@@ -66,6 +75,8 @@ pub fn OpenSegment.new(frame: Frame) -> OpenSegment {
 
 // Adds a frame that comes after this many missing ones.
 pub fn OpenSegment.add(edit self, frame: Frame, missing: Missing) {
+  proved require @last.end + missing <= frame.start
+
   @last = frame
   @frames_read += 1
   @frames_missing += missing
