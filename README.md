@@ -9,6 +9,8 @@ A library for C++ that recovers SMPTE linear timecode (LTC) from recorded audio.
 
 It reads 24, 25, 30 and 29.97 drop-frame, forward or in reverse, and works out the rate for itself. A frame is held back until later ones confirm it and settle its rate, for up to about two seconds of timecode, so always call `finish`. NOTES.md has the finer rules.
 
+If you ask, it also makes a map of the recording, which gives the time at any sample, the samples that have any time, and the true rate.
+
 ## Using it
 Save this as example.cpp. Your own tool would take its samples from a file.
 ```cpp
@@ -51,6 +53,54 @@ dist/example
 ```
 dist/c/timecode.h describes every field, and hosts/cpp/timecode_reader.hpp is the only other file that your tool needs. hosts/cpp/demo.cpp is a fuller caller, with noise, drift, a dropout, an edit and reverse play, and demo.txt beside it is what it prints. `test/hosts.sh` builds and runs the demo and the C++ tests.
 
+## A map of the recording
+To ask for a map, use a `MappingReader` in place of a `Reader`. It returns the same events, and its `finish` returns the map too. This gets a clip's starting time, and builds as the example above does.
+```cpp
+#include <iostream>
+
+#include "test_signal.hpp"
+#include "timecode_reader.hpp"
+
+int main() {
+  using namespace test_signal;
+  Audio clip = play(Tape{pal}.record(10, 0, 0, 0, 100), 48000);
+  cut_out(clip, 0, 480);  // The clip opens partway through a frame.
+
+  timecode::MappingReader reader(48000);
+  reader.feed(clip.samples.data(), clip.samples.size());  // Call this once for each block.
+  const timecode::Map map = reader.finish().map;
+
+  if (std::optional<timecode::Instant> start = map.time_at(0)) {
+    std::cout << "starts at " << timecode::to_string(start->time) << " and " << start->fraction << " of a frame, "
+              << (start->source == timecode_Source_read ? "read" : "estimated") << "\n";
+  } else {
+    std::cout << "the starting time is unknown\n";
+  }
+
+  for (const timecode::Place &place : map.places_of({10, 0, 2, 0, false})) {
+    std::cout << "10:00:02:00 is from " << place.start << " to " << place.end << "\n";
+  }
+}
+```
+```text
+starts at 10:00:00:00 and 0.25 of a frame, estimated
+10:00:02:00 is from 95520 to 97440
+```
+
+| Question | Its answer |
+|-|-|
+| `segments()` | Each stretch of unbroken play: its `first` and `last` times, `start` and `end`, `direction`, `rate`, `frames_read`, `frames_missing`, mean `frames_per_second`, and `standard` |
+| `time_at(sample)` | The `time`, the `fraction` of the way through that frame, its `count` from midnight, and its `source`, which is read or estimated. It's empty if the time is unknown |
+| `places_of(time)` | The `start`, `end` and `source` of each place that has that time, in the order of the audio |
+
+A segment's `standard` is 23.976, 24, 25, 29.97, 30, 29.97 drop-frame or 30 drop-frame. It has none without a rate, with under 24 frames read, or if its mean is over 0.03% from each standard that's numbered as it is.
+
+These are the map's limits, and NOTES.md has its exact rules:
+- **An estimate assumes steady play.** If the speed changed in a gap, or there's an edit or a turn in it that the events don't show, the estimate is wrong. Check `source` where that matters.
+- **24 played 0.1% slow is named 23.976,** since the audio is the same. So too 30 is named 29.97, and each slower one played 0.1% fast gets the faster one's name. A sample rate that's out by 0.1% does the same.
+- Times are only estimated in a gap of up to 250 frames that they fit, and for 25 frames before the first one that's read and after the last. That takes a rate, so a very short clip may have no starting time.
+- The map grows with the recording, by about 100 bytes a frame. A 13-hour day at 25 fps peaks at about 150 MB. A plain `Reader` keeps none of it.
+
 ## What's proved
 For any samples at all, taking together the events that `feed` and `finish` return:
 - Every sample is in exactly one frame or one gap, in order. One gap never follows another.
@@ -62,7 +112,14 @@ For any samples at all, taking together the events that `feed` and `finish` retu
 - The events are the same however the samples are split into blocks.
 - Every call ends, and none overflows, reads out of range or panics, short of 2^56 samples in one recording. That doesn't cover running out of memory, or the C++ wrapper.
 
-The rules are in src/rules.stet, and the claims on `feed` and `finish` are in timecode.stet. At run time, the wrapper checks that the sample rate is positive and that the reader hasn't finished.
+And for a `MappingReader` and its map:
+- Its events are those of a `Reader`.
+- Each sample of a reported frame has that frame's time, as read. No other sample is read, and none outside the recording has a time.
+- A time is only estimated in a gap that opens or closes the recording, beside a frame with a rate, or in one between two frames of the same direction and known rate, with no jump reported between them.
+- A sample has a time exactly when it's in one of that time's places, and the two agree on whether it was read. A time's places are in order, and don't overlap.
+- Making the map never panics, within the same limits as above, and nor does any question, whatever numbers it's given.
+
+The rules are in src/rules.stet and src/map_rules.stet. The claims on `feed` and `finish` are in timecode.stet, and those on the questions are in src/recording_map.stet. At run time, the wrapper checks that the sample rate is positive and that the reader hasn't finished.
 
 ## What's only tested
 Those proofs don't show that the audio is read correctly, or that anything is found in it. A reader that called everything one gap would meet most of them. So it isn't proved that a time is right. The reading of times, places, direction, rate and speed is tested, as is that good frames are reported, and with them the jumps that they confirm. All of the test audio is generated, and none came from a real recorder.
@@ -75,7 +132,12 @@ Those proofs don't show that the audio is read correctly, or that anything is fo
 - 30,000 recordings with the same short dropout, click or buzz in every frame give no wrong time.
 - Two takes at different rates, with a stop between them, each get their own rate.
 - One misread frame is never reported and is never a jump, wherever it lies in a stretch. In generated mixes of dropouts, misread frames and edits, no frame is lost that has two good ones on each side.
-- No more than 62 frames are held back, so memory doesn't grow with the recording.
+- No more than 62 frames are held back, so a `Reader`'s memory doesn't grow with the recording.
 - `slow/day.sh` reads 13 hours at 48 kHz, which takes the library about a minute on one core.
+
+The map's proofs don't show that anything is estimated, or that an estimate is right. These are tested:
+- The segments, their names, which gaps are bridged, the estimated times and places, and each fraction and count agree with a slow model of the rules, on generated mixes of dropouts, edits, turns and changes of speed.
+- In 200 randomly damaged recordings of steady play, each time that's read or estimated is the true one, at the middle of its frame.
+- `slow/map_day.sh` maps 13 hours with 4,680 segments. Then 100,000 of either lookup take about 0.2 seconds. If every segment has the same times, so that each answer has 4,680 places, finding them takes about 3 seconds.
 
 A timecode word has no checksum. So damage that changes three frames in a row in just the same way, and leaves their edges on time, still gives a wrong time. Loud mains buzz can do that, though rarely. NOTES.md has the figures.
