@@ -1,7 +1,7 @@
 # Notes
 
 ## Open questions about the spec
-- **Should an opening or closing gap be estimated when it may hide a jump or a turn?** The map takes "a jump or a turn" to mean one that the events show. One with under three good frames on its outer side is only a gap, so the map counts on through it, and marks the answer as estimated. The alternative is "unknown" wherever a stray frame in the gap disagrees, but then one misread frame would cost a clip its starting time.
+- **Should a frame get the project's rate when its own number rules that rate out,** as frame 27 does 25? It does, since the ticket makes no exception, and it's marked as given. Its time is right, but its count is that of frame 2 of the next second, and estimates count on from there. The alternative is to leave its stretch with no rate, and so with no starting time and no flag.
 
 ## Rules that must always hold
 1. I'm never given a wrong time as one that was read. A frame is only reported as one of at least three that lie back to back and count in order. The one accepted limit is rare forgery by damage that repeats in every frame.
@@ -13,10 +13,14 @@
 7. The map never passes off a guess as read, and never estimates across a jump or a turn.
 8. A sample has a time exactly when it's in one of that time's places.
 9. A tool that doesn't ask for a map pays nothing for it, in speed or memory. One that asks gets the same events.
+10. With no project rate, no frame is given one, and every answer rests on the audio alone.
+11. The project's rate never replaces one that was learned from the audio, and is never passed off as one.
 
 ## Other rules
 ### Events
-- The tool gives no frame rate. It's read from the numbering: the drop-frame flag, or the frame at which a second ends. 23.976 and non-drop 29.97 are numbered like 24 and 30, so their frames have those rates at a speed of 0.999. A non-drop stretch that doesn't have two frames on each side of a second's end, and doesn't carry on at the same pace from one that did, has no `rate` or `speed`, only its measured `frames_per_second`.
+- The frame rate is learned from the numbering: the drop-frame flag, or the frame at which a second ends. 23.976 and non-drop 29.97 are numbered like 24 and 30, so their frames have those rates at a speed of 0.999. A non-drop stretch that doesn't have two frames on each side of a second's end, and doesn't carry on at the same pace from one that did, has no `rate` or `speed` of its own, only its measured `frames_per_second`.
+- If the tool gives a project rate, each frame with no rate of its own gets that one and the speed that goes with it, and is marked as given. A project rate of 30 is non-drop, since drop-frame always shows its own rate.
+- The project's rate has no say in which frames, gaps and jumps are reported, or when. So in the rest of these rules on events, a rate is one that was learned. A given rate that differs from the next frame's learned one is no jump.
 - A frame's `start` is always its earliest sample in the audio. In reverse, the instant that its time names is therefore at `end`.
 - Three frames in a row confirm a jump, counting the one that it lands on. In non-drop timecode it's then held with those frames until their rate is settled, or they end.
 - Across a gap, it's a jump if the time on the far side doesn't fit the gap's length. The speed in the gap is taken to lie between the speeds on either side, give or take 2%, to the nearest frame. There's no third answer. So a smaller jump can hide in a long gap, such as 10 seconds in 10 minutes. A pause, a wild change of speed in a gap, or rocking back by less than three frames is a jump.
@@ -33,14 +37,16 @@
 - User bits, the parity bit and the other flags are ignored, and aren't reported.
 
 ### The map
+- The map treats a given rate like a learned one, so a segment can have frames of both kinds. It's marked as given only if all of its read frames are.
 - Each reported frame is in just one segment. A segment goes on until a jump, a turn, or a gap that isn't bridged. It runs from the start of its first frame in the audio to the end of its last, so an opening or closing gap is no part of it.
 - A gap is bridged if the frames on either side have the same direction and known rate with no jump between them, 1 to 250 frames are missing between their times, and that many would fill the gap to within a quarter of a frame, inclusive, at the length of each of those two frames. So even a gap of one sample ends a segment if no frame is missing.
 - A segment's mean frames per second is the count of its read frames over their total duration.
 - A segment is named for the standard that's numbered as it is, and whose pace is within 0.03% of its mean. That's 0.03% of the pace, inclusive, and the paces of 23.976 and 29.97 are 24000/1001 and 30000/1001. There's no name without a rate, or with under 24 frames read.
 - The missing frames of a bridged gap share it evenly. Each boundary is rounded down to a sample, in reverse play too.
 - A gap that opens or closes the recording is estimated by counting outward from the nearest frame, if that has a rate, in frames of its length, for 25 frames at most. Counting goes through midnight and over drop-frame's skipped numbers.
+- In rule 7, a jump or a turn is one that the events show. One with under three good frames on its outer side is only an opening or closing gap, so the map counts on through it, and marks the answer as estimated.
 - How far a sample lies through its frame is (sample − start) / length, or in reverse (end − 1 − sample) / length. That's of the whole frame, even if its place is trimmed to the recording.
 - A time's places have its drop-frame flag. A time that can't exist has none, even if a field is out of range, as in hour 24 or frame −1.
 
 ### C++
-- A sample rate below 1 throws `std::invalid_argument`, and using a finished reader throws `std::logic_error`. Running out of memory inside the library aborts the process.
+- A sample rate below 1, or a project rate other than 24, 25 or 30, throws `std::invalid_argument`, and using a finished reader throws `std::logic_error`. Running out of memory inside the library aborts the process.
