@@ -4,6 +4,7 @@ must only panic explicitly
 
 import ./src/map_rules { is_honest }
 import ./src/mapper { Mapper }
+import ./src/project_rate { ProjectRate, with_project_rate }
 import ./src/recording_map { RecordingMap }
 import ./src/rules { keeps_the_rules }
 import ./src/scanner { Scanner, too_many_samples }
@@ -11,17 +12,20 @@ import ./src/timeline { Event, SampleRate }
 import ./src/tracker { Tracker }
 
 // Reads the timecode in one channel of one recording.
-pub type Reader { scanner: Scanner, tracker: Tracker }
+pub type Reader { scanner: Scanner, tracker: Tracker, project_rate: ProjectRate? }
   claim @tracker.is_before(@scanner.sighted_to)
 
 // Every event that this reader has returned.
-spec fn Reader.history(self) -> [Event] { @tracker.timeline.history }
+spec fn Reader.history(self) -> List<Event> {
+  with_project_rate(@tracker.timeline.history, @project_rate)
+}
 
-export fn Reader.new(sample_rate: SampleRate) -> Reader {
+// If there's a project rate, it's given to each frame that doesn't show a rate of its own.
+export fn Reader.new(sample_rate: SampleRate, project_rate: ProjectRate? = none) -> Reader {
   claim result.history().is_empty() and result.scanner.sample_count == 0
   claim never panics
 
-  Reader { scanner: Scanner(), tracker: Tracker(sample_rate) }
+  Reader { scanner: Scanner(), tracker: Tracker(sample_rate), project_rate }
 }
 
 // Takes the next block of samples, at any scale, and returns the events that are now settled. A
@@ -40,7 +44,7 @@ export fn Reader.feed(edit self, samples: [F32]) -> List<Event> {
     if @add(sample) is some(settled) { events.append(settled) }
   }
 
-  events
+  with_project_rate(events, @project_rate)
 }
 
 inline fn Reader.add(edit self, sample: F32) -> List<Event>? {
@@ -54,18 +58,21 @@ export fn Reader.finish(take self) -> List<Event> {
   claim terminates
 
   events = if @scanner.finish() is some(sighting) { @tracker.add(sighting) } else { [] }
-  events + @tracker.finish(@scanner.sample_count)
+  with_project_rate(events + @tracker.finish(@scanner.sample_count), @project_rate)
 }
 
 // A Reader that also makes a map of the recording, and so grows with it.
 pub type MappingReader { reader: Reader, mapper: Mapper }
   claim identical(@mapper.history, @reader.history())
 
-export fn MappingReader.new(sample_rate: SampleRate) -> MappingReader {
-  claim identical(result.reader, Reader(sample_rate))
+export fn MappingReader.new(
+  sample_rate: SampleRate,
+  project_rate: ProjectRate? = none,
+) -> MappingReader {
+  claim identical(result.reader, Reader(sample_rate, project_rate))
   claim never panics
 
-  MappingReader { reader: Reader(sample_rate), mapper: Mapper(sample_rate) }
+  MappingReader { reader: Reader(sample_rate, project_rate), mapper: Mapper(sample_rate) }
 }
 
 // Takes the next block of samples, and returns the same events as a Reader.

@@ -1,8 +1,10 @@
+import ./src/counting { Rate, Time }
 import ./src/fixtures { at, audio_of, drop_at, frames_in, outline, times_from, with_noise }
+import ./src/timeline { Frame }
 
 // At 48 kHz, each frame of `audio_of(times, 2)` takes 320 samples.
-fn read(samples: [F32], block_sizes: [u8] = []) -> List<Event> {
-  var reader = Reader(48_000), events = List<Event>(), fed = 0
+fn read(samples: [F32], block_sizes: [u8] = [], project_rate: ProjectRate? = none) -> List<Event> {
+  var reader = Reader(48_000, project_rate), events = List<Event>(), fed = 0
   for size in block_sizes {
     block = samples[fed..].first_items(size)
     events.append(reader.feed(block))
@@ -44,4 +46,76 @@ test "the answer doesn't depend on the blocks" (block_sizes: List<u8>, seed: Int
 
 test "any samples at all are accounted for" (samples: List<F32>) {
   expect outline(read(samples)) == if samples.is_empty() { "" } else { "gap 0..{samples.size}" }
+}
+
+test "a short clip gets the project's rate, and the speed that goes with it" {
+  (project_rate, rate, speed) =
+    each((24, Rate.fps24, 6.25), (25, Rate.fps25, 6.0), (30, Rate.fps30, 5.0))
+  var audio = audio_of(times_from(at(10, 0, 0, 3), 15, :fps25), 2)
+  if each(false, true) { audio.reverse() }
+
+  frames = frames_in(read(audio, [], project_rate))
+  expect frames.size == 15
+  expect frames.all(frame => frame.rate == rate and frame.is_rate_given and frame.speed == speed)
+  expect frames_in(read(audio)).all(frame => frame.rate is none and not frame.is_rate_given)
+}
+
+test "a frame keeps the rate that it shows, whatever the project's is" {
+  rate = each(Rate.all)
+  audio = audio_of(times_from(at(10, 0, 0, 20), 15, rate), 2)
+  frames = frames_in(read(audio, [], each(24, 25, 30)))
+  expect frames.size == 15 and frames.all(frame => frame.rate == rate and not frame.is_rate_given)
+}
+
+test "a learned rate carries over a dropout as learned, and a given one stays given" {
+  (first, is_given) = each((20, false), (0, true))
+  var audio = audio_of(times_from(at(10, 0, 0, first), 20, :fps25), 2)
+  audio[3360..4000].fill(0.0)
+  events = read(audio, [], 25)
+  expect outline(events) == "10 frames, gap 3200..4160, 7 frames"
+  expect frames_in(events).all(frame => frame.rate == :fps25 and frame.is_rate_given == is_given)
+}
+
+test "a project rate that isn't the clip's doesn't make a dropout a jump" {
+  // The dropout hides the end of a second. Only the longer clip goes on to show its rate.
+  count = each(40, 70)
+  var audio = audio_of(times_from(at(10, 0, 0, 0), count, :fps30), 2)
+  audio[6560..11_040].fill(0.0)
+  expect outline(read(audio, [], 25)) == "20 frames, gap 6400..11200, {count - 35} frames"
+}
+
+test "a frame gets the project's rate even if that rate has no such number" {
+  times = times_from(at(10, 0, 0, 20), 10, :fps30)
+  frames = frames_in(read(audio_of(times, 2), [], 25))
+  expect frames.map(frame => frame.time) == times
+  expect frames.all(frame => frame.rate == :fps25 and frame.is_rate_given)
+}
+
+data Clip { first: Time, rate: Rate, count: Int, is_reversed: Bool, silence: u8 }
+  where 1 <= count <= 30
+
+type Clips = List<Clip> where it.size <= 4
+
+test "a project rate changes nothing but the frames with no rate, however the blocks fall" (
+  clips: Clips,
+  block_sizes: List<u8>,
+) {
+  var audio = List<F32>()
+  for clip in clips {
+    samples = audio_of(times_from(clip.first, clip.count, clip.rate), 2)
+    audio.append(if clip.is_reversed { samples.reversed() } else { samples })
+    audio.grow_by(clip.silence, 0.0)
+  }
+
+  (project_rate, rate) = each((24, Rate.fps24), (25, Rate.fps25), (30, Rate.fps30))
+  var expected = read(audio)
+  for edit event in expected {
+    if event is :frame(frame) and frame.rate is none {
+      expect not frame.time.is_drop_frame
+      speed = frame.frames_per_second / F64(project_rate)
+      event = :frame(Frame { ..frame, rate, speed, is_rate_given: true })
+    }
+  }
+
+  expect read(audio, block_sizes, project_rate) == expected
 }

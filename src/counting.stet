@@ -22,6 +22,9 @@ pub table Rate | numbers_per_second: Int | frames_per_day: Int | frames_per_seco
   fps2997_drop | 30                      | 2_589_408           | 30_000.0 / 1001.0
 }
 
+// Returns the speed of play when frames go by this fast. 1 is normal speed.
+pub fn Rate.speed_at(self, frames_per_second: F64) -> F64 { frames_per_second / @frames_per_second }
+
 // Drop-frame counting skips frames 0 and 1 at the start of each minute, except every tenth.
 fn Time.is_skipped(self) -> Bool {
   @is_drop_frame and @minutes % 10 != 0 and @seconds == 0 and @frames < 2

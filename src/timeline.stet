@@ -26,8 +26,11 @@ pub data Frame {
   end: Size,
   // How fast frames are going by, as measured over this one.
   frames_per_second: F64,
-  // This is none in a stretch that was too short to show how its frames are numbered.
+  // In a stretch that was too short to show how its frames are numbered, this is the project's
+  // rate, or none if there isn't one.
   rate: Rate?,
+  // Whether `rate` was given by the project, and not learned from the audio.
+  is_rate_given: Bool = false,
   // 1 is normal speed, in either direction. This is none when `rate` is.
   speed: F64?,
 } where start < end
@@ -159,7 +162,7 @@ fn frames_of(run: [Sighting], rate: Rate?, sample_rate: SampleRate) -> List<Even
 fn frame_of(sighting: Sighting, rate: Rate?, sample_rate: SampleRate) -> Frame {
   Sighting { time, direction, start, end } = sighting
   frames_per_second = F64(sample_rate) / F64(end - start)
-  speed = rate.map(known => frames_per_second / known.frames_per_second)
+  speed = rate.map(known => known.speed_at(frames_per_second))
   Frame { time, direction, start, end, frames_per_second, rate, speed }
 }
 

@@ -16,3 +16,6 @@ dist/reader_test
 
 compile map_test
 dist/map_test
+
+compile project_rate_test
+dist/project_rate_test

@@ -41,8 +41,9 @@ inline std::string describe(const std::vector<timecode::Event> &events) {
     char line[200];
     if (event.kind == timecode_Event_frame) {
       const timecode::Frame &frame = event.frame;
-      std::snprintf(line, sizeof line, "%s %d %lld %lld %a\n", to_string(frame.time).c_str(), frame.direction,
-                    (long long)frame.start, (long long)frame.end, frame.speed.is_some ? frame.speed.value : 0);
+      std::snprintf(line, sizeof line, "%s %d %lld %lld %a %d %d\n", to_string(frame.time).c_str(), frame.direction,
+                    (long long)frame.start, (long long)frame.end, frame.speed.is_some ? frame.speed.value : 0,
+                    frame.rate.is_some ? frame.rate.value : -1, frame.is_rate_given);
     } else if (event.kind == timecode_Event_gap) {
       std::snprintf(line, sizeof line, "gap %lld %lld\n", (long long)event.gap.start, (long long)event.gap.end);
     } else {

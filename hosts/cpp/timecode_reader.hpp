@@ -47,11 +47,22 @@ struct Drop {
 template <typename Value>
 using Owner = std::unique_ptr<Value, Drop>;
 
+// It takes a double so that a rate such as 24.975 is refused, and not cut down to 24 on the way in.
+inline timecode_IntOrNone checked_project_rate(std::optional<double> rate) {
+  if (!rate) return {false, 0};
+  if (rate != 24 && rate != 25 && rate != 30) throw std::invalid_argument("the project rate must be 24, 25 or 30");
+  return {true, int64_t(*rate)};
+}
+
 template <typename Handle>
-Owner<Handle> open(void (*build)(int64_t, Handle *), int64_t sample_rate) {
+Owner<Handle> open(void (*build)(int64_t, timecode_IntOrNone, Handle *), int64_t sample_rate,
+                   std::optional<double> project_rate) {
   if (sample_rate < 1) throw std::invalid_argument("the sample rate must be positive");
+  const timecode_IntOrNone checked = checked_project_rate(project_rate);
+
+  // Nothing may throw between these two lines, or the owner would drop a handle that isn't built.
   Owner<Handle> handle(new Handle);
-  build(sample_rate, handle.get());
+  build(sample_rate, checked, handle.get());
   return handle;
 }
 
@@ -72,7 +83,9 @@ auto to_vector(List list) {
 // Reads the timecode in one channel of one recording. Use it from one thread at a time.
 class Reader {
  public:
-  explicit Reader(int64_t sample_rate) : handle_(detail::open(timecode_Reader_new, sample_rate)) {}
+  // A project rate is 24, 25 or 30. It's given to each frame that doesn't show a rate of its own.
+  explicit Reader(int64_t sample_rate, std::optional<double> project_rate = std::nullopt)
+      : handle_(detail::open(timecode_Reader_new, sample_rate, project_rate)) {}
 
   // Takes the next block of samples, and returns the events that are now settled.
   std::vector<Event> feed(const float *samples, size_t count) {
@@ -136,7 +149,8 @@ class MappingReader {
     Map map;
   };
 
-  explicit MappingReader(int64_t sample_rate) : handle_(detail::open(timecode_MappingReader_new, sample_rate)) {}
+  explicit MappingReader(int64_t sample_rate, std::optional<double> project_rate = std::nullopt)
+      : handle_(detail::open(timecode_MappingReader_new, sample_rate, project_rate)) {}
 
   // Takes the next block of samples, and returns the events that are now settled.
   std::vector<Event> feed(const float *samples, size_t count) {

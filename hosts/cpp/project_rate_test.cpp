@@ -1,0 +1,127 @@
+// Tests what the built library does with a project's rate, on generated audio.
+#include <cstdio>
+#include <optional>
+
+#include "expect.hpp"
+#include "test_signal.hpp"
+#include "timecode_reader.hpp"
+
+using namespace test_signal;
+using timecode::Event;
+using timecode::Frame;
+using timecode::to_string;
+
+struct Found {
+  std::vector<Frame> frames;
+  timecode::Map map;
+};
+
+// Reads the audio with a map and without one, and checks that each call's events are the same.
+static Found read(const Audio &audio, std::optional<int> project_rate) {
+  std::vector<Frame> frames;
+  auto collect = [&](const std::vector<Event> &events, const std::vector<Event> &with_map) {
+    EXPECT(describe(events) == describe(with_map));
+    for (const Event &event : events) {
+      EXPECT(event.kind != timecode_Event_jump);
+      if (event.kind == timecode_Event_frame) frames.push_back(event.frame);
+    }
+  };
+
+  timecode::Reader plain(audio.sample_rate, project_rate);
+  timecode::MappingReader mapping(audio.sample_rate, project_rate);
+  for (size_t at = 0; at < audio.samples.size(); at += 4096) {
+    const size_t size = std::min<size_t>(4096, audio.samples.size() - at);
+    collect(plain.feed(&audio.samples[at], size), mapping.feed(&audio.samples[at], size));
+  }
+  const auto [events, map] = mapping.finish();
+  collect(plain.finish(), events);
+  return {frames, map};
+}
+
+// Returns frames from 10:00:00 and this one, without the first `cut` samples that are played.
+static Audio clip(const Format &format, int first_frame, int count, size_t cut, double speed = 1) {
+  Audio audio = play(Tape{format}.record(10, 0, 0, first_frame, count), 48000, speed);
+  cut_out(audio, 0, cut);
+  return audio;
+}
+
+static bool is_given(const Frame &frame, timecode_Rate rate) {
+  return frame.rate.is_some && frame.rate.value == rate && frame.is_rate_given;
+}
+
+static bool is_learned(const Frame &frame, timecode_Rate rate) {
+  return frame.rate.is_some && frame.rate.value == rate && !frame.is_rate_given;
+}
+
+// A speed may be out by as much as one sample makes it.
+static bool has_speed(const Frame &frame, double speed) {
+  return frame.speed.is_some && std::abs(frame.speed.value / speed - 1) * (frame.end - frame.start) < 1.01;
+}
+
+static void test_a_short_clip() {
+  name_case("short clip");
+  const Audio audio = clip(pal, 3, 15, 480);
+  const auto [frames, map] = read(audio, 25);
+  EXPECT(frames.size() == 14 && frames[0].start == 1440);
+  for (const Frame &frame : frames) EXPECT(is_given(frame, timecode_Rate_fps25) && has_speed(frame, 1));
+
+  const Found without = read(audio, std::nullopt);
+  EXPECT(without.frames.size() == 14);
+  for (const Frame &frame : without.frames) EXPECT(!frame.rate.is_some && !frame.speed.is_some && !frame.is_rate_given);
+}
+
+static void test_a_dropout_in_the_first_second() {
+  name_case("early dropout");
+  Audio audio = clip(pal, 0, 100, 0);
+  silence(audio, 10.5 * 1920, 12.5 * 1920);
+  cut_out(audio, 0, 480);
+  const auto [frames, map] = read(audio, 25);
+  EXPECT(frames.size() == 9 + 87);
+  for (size_t i = 0; i < frames.size(); i++) {
+    EXPECT(i < 9 ? is_given(frames[i], timecode_Rate_fps25) : is_learned(frames[i], timecode_Rate_fps25));
+  }
+}
+
+static void test_a_short_clip_at_23976() {
+  name_case("23.976");
+  const auto [frames, map] = read(clip({timecode_Rate_fps24, 24, 24000.0 / 1001}, 3, 15, 1001), 24);
+  EXPECT(frames.size() == 14);
+  for (const Frame &frame : frames) EXPECT(is_given(frame, timecode_Rate_fps24) && has_speed(frame, 0.999));
+}
+
+static void test_a_short_clip_in_reverse_at_half_speed() {
+  name_case("slow reverse");
+  const auto [frames, map] = read(clip(thirty, 5, 15, 800, -0.5), 30);
+  EXPECT(frames.size() == 14);
+  EXPECT(to_string(frames[0].time) == "10:00:00:18" && to_string(frames[13].time) == "10:00:00:05");
+  for (const Frame &frame : frames) EXPECT(is_given(frame, timecode_Rate_fps30) && has_speed(frame, 0.5));
+}
+
+static void test_a_learned_rate_is_kept() {
+  name_case("learned");
+  const auto [frames, map] = read(clip(thirty, 0, 100, 0), 25);
+  EXPECT(frames.size() == 100);
+  for (const Frame &frame : frames) EXPECT(is_learned(frame, timecode_Rate_fps30));
+
+  const Found dropping = read(clip(drop_frame, 3, 15, 0), 30);
+  EXPECT(dropping.frames.size() == 15);
+  for (const Frame &frame : dropping.frames) EXPECT(is_learned(frame, timecode_Rate_fps2997_drop));
+}
+
+static void test_other_rates_are_refused() {
+  for (double rate : std::initializer_list<double>{0, -25, 29, 50, 23.976, 24.975, 29.97, INFINITY, NAN}) {
+    name_case("refused", rate);
+    EXPECT(throws<std::invalid_argument>([&] { timecode::Reader reader(48000, rate); }));
+    EXPECT(throws<std::invalid_argument>([&] { timecode::MappingReader reader(48000, rate); }));
+  }
+}
+
+int main() {
+  test_a_short_clip();
+  test_a_dropout_in_the_first_second();
+  test_a_short_clip_at_23976();
+  test_a_short_clip_in_reverse_at_half_speed();
+  test_a_learned_rate_is_kept();
+  test_other_rates_are_refused();
+  std::puts("All tests passed.");
+}
