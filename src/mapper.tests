@@ -2,6 +2,7 @@ import ./counting { Rate, Time }
 import ./fixtures { at, drop_at, times_from }
 import ./framer { Direction }
 import ./place_index { Place }
+import ./project_rate { ProjectRate, with_project_rate }
 import ./recording_map { Instant }
 import ./sighting { Sighting }
 import ./tracker { Tracker }
@@ -17,11 +18,19 @@ fn played(times: [Time], start: Size, length: Size, way: Direction = :forward) -
 }
 
 // At 2,500 samples a second, a frame of 25 fps takes 100.
-fn map_of(sightings: [Sighting], closing_gap: Size = 0, sample_rate: Int = 2500) -> RecordingMap {
+fn map_of(
+  sightings: [Sighting],
+  closing_gap: Size = 0,
+  sample_rate: Int = 2500,
+  project_rate: ProjectRate? = none,
+) -> RecordingMap {
   var tracker = Tracker(sample_rate), mapper = Mapper(sample_rate)
-  for sighting in sightings { mapper.add(tracker.add(sighting)) }
+  for sighting in sightings {
+    mapper.add(with_project_rate(tracker.add(sighting), project_rate))
+  }
+
   sample_count = (sightings.last()?.end else 0) + closing_gap
-  mapper.add(tracker.finish(sample_count))
+  mapper.add(with_project_rate(tracker.finish(sample_count), project_rate))
   mapper.finish(sample_count)
 }
 
@@ -47,6 +56,7 @@ test "a segment tells of its frames, and not of the gaps at the ends" {
     end: 5070,
     direction: :reverse,
     rate: :fps25,
+    is_rate_given: false,
     frames_read: 50,
     frames_missing: 0,
     frames_per_second: 25.0,
@@ -104,6 +114,52 @@ test "a gap isn't bridged unless both sides have a rate" {
   count = each(5, 50)
   sightings = played(times[..5], 0, 100) + played(times[10..][..count], 1000, 100)
   expect counts(map_of(sightings)) == [(5, 0), (count, 0)]
+}
+
+test "a given rate bridges a gap, and a segment's is given only if all of its frames' are" {
+  times = times_from(at(1, 0, 0, 2), 60, :fps25)
+  (count, is_given) = each((5, true), (50, false))
+  sightings = played(times[..5], 0, 100) + played(times[10..][..count], 1000, 100)
+  map = map_of(sightings, project_rate: 25)
+  expect counts(map) == [(5 + count, 5)]
+  expect map.segments()[0].is_rate_given == is_given
+}
+
+test "a segment's rate isn't given if only the frames in its middle learned it" {
+  // The last frames are 4% slower, so the learned rate doesn't carry over to them.
+  times = times_from(at(1, 0, 0, 10), 30, :fps25)
+  sightings =
+    played(times[..5], 0, 100) + played(times[6..20], 600, 100) + played(times[21..], 2100, 104)
+  map = map_of(sightings, project_rate: 25)
+  expect counts(map_of(sightings)) == [(5, 0), (14, 0), (9, 0)]
+  expect counts(map) == [(28, 2)] and not map.segments()[0].is_rate_given
+}
+
+test "a segment whose rate is given can be named" {
+  times = times_from(at(1, 0, 0, 5), 40, :fps25)
+  map = map_of(played(times[..15], 0, 100) + played(times[25..], 2500, 100), project_rate: 25)
+  expect map.segments() is [segment] and segment.is_rate_given and segment.standard == :fps25
+}
+
+test "a given rate bridges no jump or turn, and no gap that only another rate fits" {
+  times = times_from(at(1, 0, 0, 5), 60, :fps30)
+  next = each(
+    played(times[11..16], 1000, 100),
+    played(times[3..8], 1000, 100, :reverse),
+    played(times[30..35], 3000, 100),
+    played(times[10..], 1000, 100),
+  )
+  map = map_of(played(times[..5], 0, 100) + next, project_rate: 25)
+  expect counts(map) == [(5, 0), (next.size, 0)]
+  expect map.time_at(each(500, next[0].start - 1)) is none
+}
+
+test "a frame is read as it is, even if the project's rate has no such number" {
+  map = map_of(played(times_from(at(0, 0, 0, 26), 3, :fps30), 0, 100), 100, project_rate: 25)
+  expect map.time_at(100)
+    == Instant { time: at(0, 0, 0, 27), fraction: 0.0, count: 27, source: :read }
+  expect places(map, at(0, 0, 0, 27)) == [Place { start: 100, end: 200, source: :read }]
+  expect places(map, at(0, 0, 1, 4)) == [Place { start: 300, end: 400, source: :estimated }]
 }
 
 test "a jump or a turn ends a segment" {

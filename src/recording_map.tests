@@ -4,6 +4,7 @@ import ./fixtures { at, times_from }
 import ./framer { Direction }
 import ./map_model { model_of, next_played, opposite }
 import ./mapper { Mapper }
+import ./project_rate { ProjectRate, with_project_rate }
 import ./sighting { Sighting }
 import ./timeline { Event }
 import ./tracker { Tracker }
@@ -43,6 +44,8 @@ test "the map agrees with a plain model" (seed: Int) {
   var tracker = Tracker(sample_rate), events = List<Event>()
   for sighting in sightings { events.append(tracker.add(sighting)) }
   events.append(tracker.finish(sample_count))
+  project_rate: ProjectRate = [24, 25, 30][rng.below(3)]
+  if each(false, true) { events = with_project_rate(events, project_rate) }
 
   var mapper = Mapper(sample_rate)
   for batch in events.chunks(1 + rng.below(50)) { mapper.add(batch) }

@@ -16,6 +16,8 @@ pub data Segment {
   direction: Direction,
   // This is none if its frames have no rate.
   rate: Rate?,
+  // Whether the project gave that rate to every one of its read frames.
+  is_rate_given: Bool,
   frames_read: Size,
   // The frames in its bridged gaps.
   frames_missing: Size,
@@ -62,6 +64,7 @@ fn fills(gap: Int, missing: Missing, like: Frame) -> Bool {
 pub type OpenSegment {
   first: Frame,
   pub readonly last: Frame,
+  is_rate_given: Bool,
   frames_read: Size = 1,
   frames_missing: Size = 0,
   samples_read: Size,
@@ -70,7 +73,12 @@ pub type OpenSegment {
   claim @frames_read <= @samples_read and @samples_read + @frames_missing <= @last.end
 
 pub fn OpenSegment.new(frame: Frame) -> OpenSegment {
-  OpenSegment { first: frame, last: frame, samples_read: frame.end - frame.start }
+  OpenSegment {
+    first: frame,
+    last: frame,
+    is_rate_given: frame.is_rate_given,
+    samples_read: frame.end - frame.start,
+  }
 }
 
 // Adds a frame that comes after this many missing ones.
@@ -78,6 +86,7 @@ pub fn OpenSegment.add(edit self, frame: Frame, missing: Missing) {
   proved require @last.end + missing <= frame.start
 
   @last = frame
+  @is_rate_given = @is_rate_given and frame.is_rate_given
   @frames_read += 1
   @frames_missing += missing
   @samples_read += frame.end - frame.start
@@ -97,6 +106,7 @@ pub fn OpenSegment.closed(self, sample_rate: SampleRate) -> Segment {
     end: @last.end,
     direction: @first.direction,
     rate: @first.rate,
+    is_rate_given: @is_rate_given,
     frames_read: @frames_read,
     frames_missing: @frames_missing,
     frames_per_second: F64(@frames_read) * F64(sample_rate) / F64(@samples_read),
