@@ -53,3 +53,35 @@ inline std::string describe(const std::vector<timecode::Event> &events) {
   }
   return text;
 }
+
+inline timecode::Segment only_segment(const timecode::Map &map) {
+  EXPECT(map.segments().size() == 1);
+  return map.segments()[0];
+}
+
+inline bool is_named(const timecode::Segment &segment, timecode_Standard standard) {
+  return segment.standard.is_some && segment.standard.value == standard;
+}
+
+inline const char *name_of(timecode_Source source) { return source == timecode_Source_read ? "read" : "estimated"; }
+
+// Describes the time at a sample, with its fraction to two places.
+inline std::string at(const timecode::Map &map, int64_t sample) {
+  const std::optional<timecode::Instant> instant = map.time_at(sample);
+  if (!instant) return "unknown";
+
+  char text[100];
+  const std::string count = instant->count.is_some ? std::to_string(instant->count.value) : "none";
+  std::snprintf(text, sizeof text, "%s at %.2f, count %s, %s", timecode::to_string(instant->time).c_str(),
+                instant->fraction, count.c_str(), name_of(instant->source));
+  return text;
+}
+
+inline std::string where(const timecode::Map &map, const timecode::Time &time) {
+  std::string text;
+  for (const timecode::Place &place : map.places_of(time)) {
+    text += text.empty() ? "" : ", ";
+    text += std::to_string(place.start) + " to " + std::to_string(place.end) + " " + name_of(place.source);
+  }
+  return text;
+}

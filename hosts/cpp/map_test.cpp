@@ -14,9 +14,9 @@ using timecode::Segment;
 using timecode::to_string;
 
 // Returns the map, having checked that asking for one makes no difference to any call's events.
-static Map map_of(const Audio &audio, size_t block_size = 4096) {
-  timecode::Reader plain(audio.sample_rate);
-  timecode::MappingReader mapping(audio.sample_rate);
+static Map map_of(const Audio &audio, size_t block_size = 4096, std::optional<int> project_rate = std::nullopt) {
+  timecode::Reader plain(audio.sample_rate, project_rate);
+  timecode::MappingReader mapping(audio.sample_rate, project_rate);
   for (size_t at = 0; at < audio.samples.size(); at += block_size) {
     const float *block = &audio.samples[at];
     const size_t size = std::min(block_size, audio.samples.size() - at);
@@ -25,38 +25,6 @@ static Map map_of(const Audio &audio, size_t block_size = 4096) {
   auto [events, map] = mapping.finish();
   EXPECT(describe(events) == describe(plain.finish()));
   return map;
-}
-
-static Segment only_segment(const Map &map) {
-  EXPECT(map.segments().size() == 1);
-  return map.segments()[0];
-}
-
-static bool is_named(const Segment &segment, timecode_Standard standard) {
-  return segment.standard.is_some && segment.standard.value == standard;
-}
-
-static const char *name_of(timecode_Source source) { return source == timecode_Source_read ? "read" : "estimated"; }
-
-// Describes the time at a sample, with its fraction to two places.
-static std::string at(const Map &map, int64_t sample) {
-  const std::optional<timecode::Instant> instant = map.time_at(sample);
-  if (!instant) return "unknown";
-
-  char text[100];
-  const std::string count = instant->count.is_some ? std::to_string(instant->count.value) : "none";
-  std::snprintf(text, sizeof text, "%s at %.2f, count %s, %s", to_string(instant->time).c_str(), instant->fraction,
-                count.c_str(), name_of(instant->source));
-  return text;
-}
-
-static std::string where(const Map &map, const Time &time) {
-  std::string text;
-  for (const timecode::Place &place : map.places_of(time)) {
-    text += text.empty() ? "" : ", ";
-    text += std::to_string(place.start) + " to " + std::to_string(place.end) + " " + name_of(place.source);
-  }
-  return text;
 }
 
 // Returns 25 fps from 10:00:00 and this frame, without its first 480 samples.
@@ -190,10 +158,10 @@ static void test_silence_has_nothing() {
 }
 
 // Play is steady here, so an estimate has to be as true as a reading.
-static void test_damaged_recordings_are_mapped_truly() {
+static void test_damaged_recordings_are_mapped_truly(bool has_project_rate) {
   int64_t estimated = 0, unknown = 0;
   for (int seed = 0; seed < 200; seed++) {
-    name_case("damage", seed);
+    name_case("damage", seed, has_project_rate);
     std::mt19937 random(seed);
     const Format formats[] = {film, pal, thirty, drop_frame};
     const Tape tape = Tape{formats[seed % 4]}.record(23, 58 + random() % 2, 58, 5, 120);
@@ -202,7 +170,9 @@ static void test_damaged_recordings_are_mapped_truly() {
     cut_out(audio, 0, random() % 2000);
     damage_at_random(audio, random);
 
-    const Map map = map_of(audio, 1 + random() % 10000);
+    std::optional<int> project_rate;
+    if (has_project_rate) project_rate = tape.format.numbers_per_second;
+    const Map map = map_of(audio, 1 + random() % 10000, project_rate);
     for (int64_t sample = 0; sample < int64_t(audio.samples.size()); sample += 97) {
       const std::optional<timecode::Instant> instant = map.time_at(sample);
       unknown += !instant;
@@ -272,7 +242,7 @@ int main() {
   test_a_time_that_is_recorded_twice();
   test_a_clip_that_is_too_short_for_a_rate();
   test_silence_has_nothing();
-  test_damaged_recordings_are_mapped_truly();
+  for (bool has_project_rate : {false, true}) test_damaged_recordings_are_mapped_truly(has_project_rate);
   test_no_time_crashes_a_question();
   test_threads_can_share_a_map();
   test_misuse_is_an_exception_or_harmless();

@@ -9,6 +9,7 @@
 using namespace test_signal;
 using timecode::Event;
 using timecode::Frame;
+using timecode::Segment;
 using timecode::to_string;
 
 struct Found {
@@ -65,9 +66,16 @@ static void test_a_short_clip() {
   EXPECT(frames.size() == 14 && frames[0].start == 1440);
   for (const Frame &frame : frames) EXPECT(is_given(frame, timecode_Rate_fps25) && has_speed(frame, 1));
 
+  const Segment segment = only_segment(map);
+  EXPECT(segment.rate.is_some && segment.rate.value == timecode_Rate_fps25);
+  EXPECT(segment.is_rate_given && !segment.standard.is_some);
+  EXPECT(at(map, 0) == "10:00:00:03 at 0.25, count 900003, estimated");
+  EXPECT(where(map, {10, 0, 0, 3, false}) == "0 to 1440 estimated");
+
   const Found without = read(audio, std::nullopt);
   EXPECT(without.frames.size() == 14);
   for (const Frame &frame : without.frames) EXPECT(!frame.rate.is_some && !frame.speed.is_some && !frame.is_rate_given);
+  EXPECT(!only_segment(without.map).is_rate_given && at(without.map, 0) == "unknown");
 }
 
 static void test_a_dropout_in_the_first_second() {
@@ -80,6 +88,15 @@ static void test_a_dropout_in_the_first_second() {
   for (size_t i = 0; i < frames.size(); i++) {
     EXPECT(i < 9 ? is_given(frames[i], timecode_Rate_fps25) : is_learned(frames[i], timecode_Rate_fps25));
   }
+
+  const Segment segment = only_segment(map);
+  EXPECT(segment.start == 1440 && segment.end == 191520 && segment.frames_read == 96 && segment.frames_missing == 3);
+  EXPECT(is_named(segment, timecode_Standard_fps25) && !segment.is_rate_given);
+  EXPECT(at(map, 0) == "10:00:00:00 at 0.25, count 900000, estimated");
+  EXPECT(at(map, 21600) == "10:00:00:11 at 0.50, count 900011, estimated");
+
+  const timecode::Map without = read(audio, std::nullopt).map;
+  EXPECT(without.segments().size() == 2 && at(without, 0) == "unknown" && at(without, 21600) == "unknown");
 }
 
 static void test_a_short_clip_at_23976() {
@@ -87,6 +104,7 @@ static void test_a_short_clip_at_23976() {
   const auto [frames, map] = read(clip({timecode_Rate_fps24, 24, 24000.0 / 1001}, 3, 15, 1001), 24);
   EXPECT(frames.size() == 14);
   for (const Frame &frame : frames) EXPECT(is_given(frame, timecode_Rate_fps24) && has_speed(frame, 0.999));
+  EXPECT(at(map, 0) == "10:00:00:03 at 0.50, count 864003, estimated");
 }
 
 static void test_a_short_clip_in_reverse_at_half_speed() {
@@ -95,6 +113,16 @@ static void test_a_short_clip_in_reverse_at_half_speed() {
   EXPECT(frames.size() == 14);
   EXPECT(to_string(frames[0].time) == "10:00:00:18" && to_string(frames[13].time) == "10:00:00:05");
   for (const Frame &frame : frames) EXPECT(is_given(frame, timecode_Rate_fps30) && has_speed(frame, 0.5));
+  EXPECT(at(map, 799) == "10:00:00:19 at 0.50, count 1080019, estimated");
+}
+
+static void test_a_short_clip_that_opens_with_silence() {
+  name_case("opening silence");
+  Audio audio = clip(pal, 0, 15, 960);
+  audio.samples.insert(audio.samples.begin(), 4800, 0);
+  const auto [frames, map] = read(audio, 25);
+  EXPECT(to_string(frames.at(0).time) == "10:00:00:01" && frames[0].start == 5760);
+  EXPECT(at(map, 2880) == "09:59:59:24 at 0.50, count 899999, estimated");
 }
 
 static void test_a_learned_rate_is_kept() {
@@ -102,10 +130,28 @@ static void test_a_learned_rate_is_kept() {
   const auto [frames, map] = read(clip(thirty, 0, 100, 0), 25);
   EXPECT(frames.size() == 100);
   for (const Frame &frame : frames) EXPECT(is_learned(frame, timecode_Rate_fps30));
+  EXPECT(is_named(only_segment(map), timecode_Standard_fps30) && !only_segment(map).is_rate_given);
 
   const Found dropping = read(clip(drop_frame, 3, 15, 0), 30);
   EXPECT(dropping.frames.size() == 15);
   for (const Frame &frame : dropping.frames) EXPECT(is_learned(frame, timecode_Rate_fps2997_drop));
+}
+
+static void test_every_half_second_clip_has_its_starting_time() {
+  for (const Format &format : {film, pal, thirty, drop_frame}) {
+    for (int first = 0; first < format.numbers_per_second; first++) {
+      for (double speed : {1.0, -1.0, 0.5, -2.0}) {
+        name_case("half a second", format.frames_per_second, first, speed);
+        const Tape tape = Tape{format}.record(23, 59, 59, first, format.numbers_per_second / 2);
+        Audio audio = play(tape, 48000, speed);
+        cut_out(audio, 0, 480);
+
+        const std::optional<timecode::Instant> start = read(audio, format.numbers_per_second).map.time_at(0);
+        EXPECT(start && to_string(start->time) == to_string(tape.times.at(audio.head[0])));
+        EXPECT(std::abs(start->fraction - std::fmod(audio.head[0], 1)) < 0.005);
+      }
+    }
+  }
 }
 
 static void test_other_rates_are_refused() {
@@ -121,7 +167,9 @@ int main() {
   test_a_dropout_in_the_first_second();
   test_a_short_clip_at_23976();
   test_a_short_clip_in_reverse_at_half_speed();
+  test_a_short_clip_that_opens_with_silence();
   test_a_learned_rate_is_kept();
+  test_every_half_second_clip_has_its_starting_time();
   test_other_rates_are_refused();
   std::puts("All tests passed.");
 }
