@@ -4,9 +4,9 @@ must only panic explicitly
 
 import ./src/map_rules { is_honest }
 import ./src/mapper { Mapper }
-import ./src/project_rate { ProjectRate, with_project_rate }
+import ./src/project_rate { ProjectRate, as_reported, breaks_no_rule, with_project_rate }
 import ./src/recording_map { RecordingMap }
-import ./src/rules { keeps_the_rules }
+import ./src/rules { gives_no_rate, keeps_the_rules, only_fills_in_rates }
 import ./src/scanner { Scanner, too_many_samples }
 import ./src/timeline { Event, SampleRate }
 import ./src/tracker { Tracker }
@@ -16,9 +16,7 @@ pub type Reader { scanner: Scanner, tracker: Tracker, project_rate: ProjectRate?
   claim @tracker.is_before(@scanner.sighted_to)
 
 // Every event that this reader has returned.
-spec fn Reader.history(self) -> List<Event> {
-  with_project_rate(@tracker.timeline.history, @project_rate)
-}
+spec fn Reader.history(self) -> [Event] { as_reported(@tracker.timeline.history, @project_rate) }
 
 // If there's a project rate, it's given to each frame that doesn't show a rate of its own.
 export fn Reader.new(sample_rate: SampleRate, project_rate: ProjectRate? = none) -> Reader {
@@ -54,11 +52,26 @@ inline fn Reader.add(edit self, sample: F32) -> List<Event>? {
 // Ends the recording, and returns the rest of its events.
 export fn Reader.finish(take self) -> List<Event> {
   claim keeps_the_rules((old self).history() + result, old @scanner.sample_count)
+  claim identical(result, as_reported(last_events(old @scanner, old @tracker), old @project_rate))
   claim never panics
   claim terminates
 
-  events = if @scanner.finish() is some(sighting) { @tracker.add(sighting) } else { [] }
-  with_project_rate(events + @tracker.finish(@scanner.sample_count), @project_rate)
+  Reader { scanner, tracker, project_rate } = take self
+  spec earlier = tracker.timeline.history
+  spec sample_count = scanner.sample_count
+  events = last_events(scanner, tracker)
+  proof breaks_no_rule(earlier + events, project_rate, sample_count)
+  with_project_rate(events, project_rate)
+}
+
+// Returns the events that the end of the audio settles, before any is given the project's rate.
+fn last_events(scanner: Scanner, take tracker: Tracker) -> List<Event> {
+  proved require tracker.is_before(scanner.sighted_to)
+  claim gives_no_rate(result)
+
+  var ending = copy scanner
+  events = if ending.finish() is some(sighting) { tracker.add(sighting) } else { [] }
+  events + tracker.finish(scanner.sample_count)
 }
 
 // A Reader that also makes a map of the recording, and so grows with it.
@@ -106,7 +119,7 @@ export fn MappingReader.finish(take self) -> (List<Event>, RecordingMap) {
   (events, (take @mapper).finish(sample_count))
 }
 
-// The rest is for the proof that blocks make no difference.
+// The rest is for the proofs that compare two ways of reading the same audio.
 
 fn after_one(take reader: Reader, sample: F32) -> Reader {
   _ = reader.add(sample)
@@ -125,5 +138,45 @@ pub proof fn blocks_make_no_difference(reader: Reader, first: [F32], second: [F3
 
   if not second.is_empty() {
     blocks_make_no_difference(reader, first, second[..second.size - 1])
+  }
+}
+
+// Gives the same audio to a reader with no project rate, and to one that has this one.
+fn side_by_side(
+  sample_rate: SampleRate,
+  project_rate: ProjectRate,
+  samples: [F32],
+) -> (Reader, Reader) {
+  claim identical(result.0, after(Reader(sample_rate), samples))
+  claim identical(result.1, after(Reader(sample_rate, project_rate), samples))
+  claim result.0.project_rate is none and identical(result.1, Reader { ..result.0, project_rate })
+
+  var plain = Reader(sample_rate), given = Reader(sample_rate, project_rate)
+  for index, sample in samples {
+    invariant identical(plain, after(Reader(sample_rate), samples[..index]))
+    invariant identical(given, after(Reader(sample_rate, project_rate), samples[..index]))
+    invariant plain.project_rate is none and identical(given, Reader { ..plain, project_rate })
+
+    plain = after_one(plain, sample)
+    given = after_one(given, sample)
+  }
+
+  (plain, given)
+}
+
+// Those two return the same events, except for the rates that the second fills in. The first marks
+// no rate as given.
+pub proof fn a_project_rate_only_fills_in(
+  sample_rate: SampleRate,
+  project_rate: ProjectRate,
+  samples: [F32],
+) {
+  claim if side_by_side(sample_rate, project_rate, samples) returns (plain, given)
+      and plain.finish() returns plain_rest
+      and given.finish() returns given_rest {
+    gives_no_rate(plain.history())
+      and gives_no_rate(plain_rest)
+      and only_fills_in_rates(plain.history(), given.history(), project_rate)
+      and only_fills_in_rates(plain_rest, given_rest, project_rate)
   }
 }

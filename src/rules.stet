@@ -1,6 +1,7 @@
 // What a caller can rely on in a recording's events, for the claims. None of this is ever built.
 
 import ./counting { Rate, is_label, is_later_by, ticks_to }
+import ./project_rate { ProjectRate }
 import ./sighting { Sighting }
 import ./timeline { Event, Frame }
 
@@ -66,13 +67,24 @@ pub spec fn counts_in_order(run: [Sighting], rate: Rate?) -> Bool {
   every i in 1..run.size { may_follow(run[i - 1], run[i], rate) }
 }
 
-// The events at `i` and `i + 1` are frames that count in order, at the rate that both report.
+// A rate that the project gave may be wrong, so it has no say in these rules.
+spec fn learned_rate(frame: Frame) -> Rate? {
+  if frame.is_rate_given { none } else { frame.rate }
+}
+
+pub spec fn gives_no_rate(events: [Event]) -> Bool {
+  every event in events {
+    if event is :frame(frame) { not frame.is_rate_given }
+  }
+}
+
+// The events at `i` and `i + 1` are frames that count in order, at the rate that both learned.
 pub spec fn is_pair(events: [Event], i: Int) -> Bool {
   0 <= i < events.size - 1
     and events[i] is :frame(a)
     and events[i + 1] is :frame(b)
-    and a.rate == b.rate
-    and may_follow(a.sighting(), b.sighting(), a.rate)
+    and learned_rate(a) == learned_rate(b)
+    and may_follow(a.sighting(), b.sighting(), learned_rate(a))
 }
 
 pub spec fn is_triple(events: [Event], i: Int) -> Bool {
@@ -140,8 +152,8 @@ pub spec fn could_be_one_recording(a: Frame, b: Frame) -> Bool {
 }
 
 spec fn could_share(a: Frame, b: Frame, rate: Rate) -> Bool {
-  (a.rate is none or a.rate == rate)
-    and (b.rate is none or b.rate == rate)
+  (learned_rate(a) is none or learned_rate(a) == rate)
+    and (learned_rate(b) is none or learned_rate(b) == rate)
     and could_play_on(a.sighting(), b.sighting(), rate)
 }
 
@@ -188,8 +200,8 @@ pub spec fn marks_just_the_jumps(events: [Event]) -> Bool {
 
 pub spec fn may_meet(first: Event, second: Event) -> Bool {
   if first is :frame(a) and second is :frame(b) and a.direction == b.direction {
-    may_follow(a.sighting(), b.sighting(), a.rate)
-      and may_follow(a.sighting(), b.sighting(), b.rate)
+    may_follow(a.sighting(), b.sighting(), learned_rate(a))
+      and may_follow(a.sighting(), b.sighting(), learned_rate(b))
   } else {
     true
   }
@@ -199,8 +211,31 @@ pub spec fn may_meet(first: Event, second: Event) -> Bool {
 pub spec fn may_be_split(first: Event, second: Event) -> Bool {
   if first is :frame(a) and second is :frame(b) {
     not follows(a.sighting(), b.sighting(), :fps2997_drop)
-      and not (a.rate == b.rate and may_follow(a.sighting(), b.sighting(), a.rate))
+      and not (learned_rate(a) == learned_rate(b)
+        and may_follow(a.sighting(), b.sighting(), learned_rate(a)))
   } else {
     true
+  }
+}
+
+// `given` is what a project rate should make of `plain`. A frame with no rate gets that one and its
+// speed, and says so. Nothing else changes.
+pub spec fn only_fills_in_rates(plain: [Event], given: [Event], project_rate: ProjectRate) -> Bool {
+  given.size == plain.size and every i, event in plain {
+    if event is :frame(bare) and bare.rate is none {
+      given[i] is :frame(frame)
+        and (project_rate, frame.rate) is (24, some(:fps24))
+          | (25, some(:fps25))
+          | (30, some(:fps30))
+        and identical(frame.speed, bare.frames_per_second / F64(project_rate))
+        and identical(frame, Frame {
+          ..bare,
+          rate: frame.rate,
+          speed: frame.speed,
+          is_rate_given: true,
+        })
+    } else {
+      identical(given[i], event)
+    }
   }
 }

@@ -8,8 +8,8 @@ import ./continuity { is_continuous }
 import ./counting { Rate, Time, is_label }
 import ./framer { Direction }
 import ./rules {
-  confirms_jumps, counts_in_order, covers, is_pair, is_triple, judges_every_break, keeps_gaps_whole,
-  marks_just_the_jumps, names_both_sides, vouches_for_frames,
+  confirms_jumps, counts_in_order, covers, gives_no_rate, is_pair, is_triple, judges_every_break,
+  keeps_gaps_whole, marks_just_the_jumps, names_both_sides, vouches_for_frames,
 }
 import ./sighting { Sighting, is_run, min_run }
 
@@ -57,6 +57,7 @@ pub type Timeline {
   claim keeps_gaps_whole(@history)
   claim names_both_sides(@history)
   claim judges_every_break(@history)
+  claim gives_no_rate(@history)
   claim if @last is some(frame) {
     is_triple(@history, @history.size - 3) and identical(@history[@history.size - 1], :frame(frame))
   } else {

@@ -3,7 +3,7 @@
 import ./appending { may_end_in_a_gap }
 import ./continuity { has_same_pace }
 import ./counting { Rate }
-import ./rules { counts_in_order, follows, keeps_the_rules }
+import ./rules { counts_in_order, follows, gives_no_rate, keeps_the_rules }
 import ./sighting { Sighting, is_run, min_run }
 import ./timeline { Event, SampleRate, Timeline }
 
@@ -50,6 +50,7 @@ pub fn Tracker.add(edit self, sighting: Sighting) -> List<Event> {
 pub fn Tracker.finish(take self, sample_count: Size) -> List<Event> {
   proved require @is_before(sample_count)
   claim keeps_the_rules(old @timeline.history + result, sample_count)
+  claim gives_no_rate(result)
 
   events = @end_run()
   gaps = @timeline.gap_up_to(sample_count)
