@@ -152,9 +152,7 @@ fn side_by_side(
   claim result.0.project_rate is none and identical(result.1, Reader { ..result.0, project_rate })
 
   var plain = Reader(sample_rate), given = Reader(sample_rate, project_rate)
-  for index, sample in samples {
-    invariant identical(plain, after(Reader(sample_rate), samples[..index]))
-    invariant identical(given, after(Reader(sample_rate, project_rate), samples[..index]))
+  for sample in samples {
     invariant plain.project_rate is none and identical(given, Reader { ..plain, project_rate })
 
     plain = after_one(plain, sample)
