@@ -98,28 +98,63 @@ A segment's `standard` is 23.976, 24, 25, 29.97, 30, 29.97 drop-frame or 30 drop
 These are the map's limits, and NOTES.md has its exact rules:
 - **An estimate assumes steady play.** If the speed changed in a gap, or there's an edit or a turn in it that the events don't show, the estimate is wrong. Check `source` where that matters.
 - **24 played 0.1% slow is named 23.976,** since the audio is the same. So too 30 is named 29.97, and each slower one played 0.1% fast gets the faster one's name. A sample rate that's out by 0.1% does the same.
-- Times are only estimated in a gap of up to 250 frames that they fit, and for 25 frames before the first one that's read and after the last. That takes a rate, so a very short clip may have no starting time.
+- Times are only estimated in a gap of up to 250 frames that they fit, and for 25 frames before the first one that's read and after the last. That takes a rate, so a very short clip may have no starting time unless you give your project's.
 - The map grows with the recording, by about 100 bytes a frame. A 13-hour day at 25 fps peaks at about 150 MB. A plain `Reader` keeps none of it.
 
+## Giving your project's rate
+A very short clip may not show its rate, and nor may the frames before an early dropout. To give those frames your project's rate, pass 24, 25 or 30 after the sample rate, to either kind of reader. A project at 23.976 gives 24, and one at 29.97 gives 30, whether or not it's drop-frame. Any other value throws `std::invalid_argument`.
+```cpp
+#include <iostream>
+
+#include "test_signal.hpp"
+#include "timecode_reader.hpp"
+
+int main() {
+  using namespace test_signal;
+  Audio clip = play(Tape{pal}.record(10, 0, 0, 3, 15), 48000);  // No second ends in this clip.
+  cut_out(clip, 0, 480);
+
+  timecode::MappingReader reader(48000, 25);
+  reader.feed(clip.samples.data(), clip.samples.size());
+  const timecode::Map map = reader.finish().map;
+
+  if (std::optional<timecode::Instant> start = map.time_at(0)) {
+    std::cout << "starts at " << timecode::to_string(start->time) << "\n";
+  }
+
+  for (const timecode::Segment &segment : map.segments()) {
+    if (segment.is_rate_given) std::cout << "the rate from " << segment.start << " is the project's\n";
+  }
+}
+```
+```text
+starts at 10:00:00:03
+the rate from 1440 is the project's
+```
+A frame that would have no rate gets the project's, with the speed that goes with it, and its `is_rate_given` is true. One that shows its own rate keeps it. The map treats both alike. A segment's `is_rate_given` is true if that of all its read frames is.
+
+**If the project's rate isn't the clip's, the speeds, counts and estimates that rest on it can be wrong.** Nothing checks it against the clip, so even a frame 27 is given a project's 25. It has no effect on the times that are read, or on which gaps and jumps are reported.
+
 ## What's proved
-For any samples at all, taking together the events that `feed` and `finish` return:
+For any samples at all, with or without a project rate, taking together the events that `feed` and `finish` return:
 - Every sample is in exactly one frame or one gap, in order. One gap never follows another.
 - Each frame is one of three that lie back to back and count in order, as the standard counts.
 - Each jump is followed at once by three such frames. It comes after a frame, or a frame and a gap, and its `from` and `to` are the times of the frames on either side.
-- Between one frame and the next, across a gap of any length or a turn, there's a jump exactly if their rates differ or play couldn't have got from one to the other. NOTES.md gives that rule, with its 2% for drift. It's applied to the times, places and rates that were reported, and finding those is only tested.
+- Between one frame and the next, across a gap of any length or a turn, there's a jump exactly if their learned rates differ or play couldn't have got from one to the other. NOTES.md gives that rule, with its 2% for drift. It's applied to the times, places and learned rates that were reported, and finding those is only tested.
 - Where two frames meet in the same direction and don't count in order, there's a jump between them.
-- Where two frames meet and one is the next drop-frame number after the other, there's no jump between them. And once a frame has been reported with its rate, the next number is reported as soon as it's read back to back with it, with no gap or jump.
+- Where two frames meet and one is the next drop-frame number after the other, there's no jump between them. And once a frame has been reported with a learned rate, the next number is reported as soon as it's read back to back with it, with no gap or jump.
+- With no project rate, no frame is marked as given. With one, the events are the same, except that each frame that had no rate has the project's and its speed, and is marked as given. So the project's rate never replaces a frame's learned one, or passes for one.
 - The events are the same however the samples are split into blocks.
 - Every call ends, and none overflows, reads out of range or panics, short of 2^56 samples in one recording. That doesn't cover running out of memory, or the C++ wrapper.
 
 And for a `MappingReader` and its map:
 - Its events are those of a `Reader`.
 - Each sample of a reported frame has that frame's time, as read. No other sample is read, and none outside the recording has a time.
-- A time is only estimated in a gap that opens or closes the recording, beside a frame with a rate, or in one between two frames of the same direction and known rate, with no jump reported between them.
+- A time is only estimated in a gap that opens or closes the recording, beside a frame with a rate, or in one between two frames of the same direction and known rate, with no jump reported between them. Those rates may be given ones.
 - A sample has a time exactly when it's in one of that time's places, and the two agree on whether it was read. A time's places are in order, and don't overlap.
 - Making the map never panics, within the same limits as above, and nor does any question, whatever numbers it's given.
 
-The rules are in src/rules.stet and src/map_rules.stet. The claims on `feed` and `finish` are in timecode.stet, and those on the questions are in src/recording_map.stet. At run time, the wrapper checks that the sample rate is positive and that the reader hasn't finished.
+The rules are in src/rules.stet and src/map_rules.stet. The claims on `feed` and `finish` are in timecode.stet, and those on the questions are in src/recording_map.stet. At run time, the wrapper checks that the sample rate is positive, that any project rate is 24, 25 or 30, and that the reader hasn't finished.
 
 ## What's only tested
 Those proofs don't show that the audio is read correctly, or that anything is found in it. A reader that called everything one gap would meet most of them. So it isn't proved that a time is right. The reading of times, places, direction, rate and speed is tested, as is that good frames are reported, and with them the jumps that they confirm. All of the test audio is generated, and none came from a real recorder.
@@ -136,8 +171,9 @@ Those proofs don't show that the audio is read correctly, or that anything is fo
 - `slow/day.sh` reads 13 hours at 48 kHz, which takes the library about a minute on one core.
 
 The map's proofs don't show that anything is estimated, or that an estimate is right. These are tested:
-- The segments, their names, which gaps are bridged, the estimated times and places, and each fraction and count agree with a slow model of the rules, on generated mixes of dropouts, edits, turns and changes of speed.
-- In 200 randomly damaged recordings of steady play, each time that's read or estimated is the true one, at the middle of its frame.
+- The segments, their names, whether their rates were given, which gaps are bridged, the estimated times and places, and each fraction and count agree with a slow model of the rules, on generated mixes of dropouts, edits, turns and changes of speed. Each is tried with no project rate, and with one that may be wrong.
+- In 200 randomly damaged recordings of steady play, each time that's read or estimated is the true one, at the middle of its frame. That's so with no project rate, and with the right one.
+- With the right project rate, a clean half-second clip gets its true starting time, whichever frame of a second it begins at.
 - `slow/map_day.sh` maps 13 hours with 4,680 segments. Then 100,000 of either lookup take about 0.2 seconds. If every segment has the same times, so that each answer has 4,680 places, finding them takes about 3 seconds.
 
 A timecode word has no checksum. So damage that changes three frames in a row in just the same way, and leaves their edges on time, still gives a wrong time. Loud mains buzz can do that, though rarely. NOTES.md has the figures.
