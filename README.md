@@ -136,28 +136,31 @@ A frame that would have no rate gets the project's, with the speed that goes wit
 **If the project's rate isn't the clip's, the speeds, counts and estimates that rest on it can be wrong.** Nothing checks it against the clip, so even a frame 27 is given a project's 25. It has no effect on the times that are read, or on which gaps and jumps are reported.
 
 ## What's proved
-For any samples at all, with or without a project rate, taking together the events that `feed` and `finish` return:
-- Every sample is in exactly one frame or one gap, in order. One gap never follows another.
-- Each frame is one of three that lie back to back and count in order, as the standard counts.
-- Each jump is followed at once by three such frames. It comes after a frame, or a frame and a gap, and its `from` and `to` are the times of the frames on either side.
-- Between one frame and the next, across a gap of any length or a turn, there's a jump exactly if their learned rates differ or play couldn't have got from one to the other. NOTES.md gives that rule, with its 2% for drift. It's applied to the times, places and learned rates that were reported, and finding those is only tested.
-- Where two frames meet in the same direction and don't count in order, there's a jump between them.
-- Where two frames meet and one is the next drop-frame number after the other, there's no jump between them. And once a frame has been reported with a learned rate, the next number is reported as soon as it's read back to back with it, with no gap or jump.
-- With no project rate, no frame is marked as given. With one, the events are the same, except that each frame that had no rate has the project's and its speed, and is marked as given. So the project's rate never replaces a frame's learned one, or passes for one.
-- The events are the same however the samples are split into blocks.
-- Every call ends, and none overflows, reads out of range or panics, short of 2^56 samples in one recording. That doesn't cover running out of memory, or the C++ wrapper.
+These rules hold for any samples at all, with or without a project rate. They say that the answers agree with each other. **That the times, places and rates match the audio is only tested,** and so is the C++ wrapper.
 
-And for a `MappingReader` and its map:
+Of all the events that `feed` and `finish` return for one recording:
+- Every sample is in exactly one frame or one gap, in order. One gap never follows another.
+- Each frame is one of three that lie back to back and count in order.
+- Each jump is followed at once by three such frames. Its `from` and `to` are the times of the frames on either side of it.
+- Where two frames meet in the same direction and don't count in order, there's a jump between them.
+- Where two frames meet and count in drop-frame order, there's no jump, even if numbers are skipped.
+- Across a gap or a turn, there's a jump exactly if the two sides learned different rates from the audio, or play couldn't have got from one to the other. That can still miss a real jump. It allows 2% for drift, and if neither side learned a rate, the times may fit at any rate, even one that isn't the project's. NOTES.md has the exact rule.
+- Once a frame has been reported with a learned rate, one that meets it and counts on from it is reported as soon as it's read, with no gap or jump.
+- A project rate changes only the frames that would have no rate. Each gets that rate and its speed, and is marked as given. No other frame is ever marked.
+- The events are the same however the samples are split into blocks.
+- Every call ends, and none overflows, reads out of range or panics, unless memory runs out or one recording passes 2^56 samples.
+
+And of a `MappingReader` and its map:
 - Its events are those of a `Reader`.
-- Each sample of a reported frame has that frame's time, as read. No other sample is read, and none outside the recording has a time.
-- A time is only estimated in a gap that opens or closes the recording, beside a frame with a rate, or in one between two frames of the same direction and known rate, with no jump reported between them. Those rates may be given ones.
+- Each sample of a reported frame has that frame's time, marked as read. No other sample is marked as read, and none outside the recording has a time.
+- A time is only estimated in two kinds of gap. One opens or closes the recording, beside a frame with a rate. The other lies between two frames of the same direction and rate, with no jump reported between them. The rates may be learned or given.
 - A sample has a time exactly when it's in one of that time's places, and the two agree on whether it was read. A time's places are in order, and don't overlap.
 - Making the map never panics, within the same limits as above, and nor does any question, whatever numbers it's given.
 
 The rules are in src/rules.stet and src/map_rules.stet. The claims on `feed` and `finish` are in timecode.stet, and those on the questions are in src/recording_map.stet. At run time, the wrapper checks that the sample rate is positive, that any project rate is 24, 25 or 30, and that the reader hasn't finished.
 
 ## What's only tested
-Those proofs don't show that the audio is read correctly, or that anything is found in it. A reader that called everything one gap would meet most of them. So it isn't proved that a time is right. The reading of times, places, direction, rate and speed is tested, as is that good frames are reported, and with them the jumps that they confirm. All of the test audio is generated, and none came from a real recorder.
+Those proofs don't show that a time is right, or that anything is found in the audio. A reader that called everything one gap would meet most of them. The reading of times, places, direction, rate and speed is tested, as is that good frames are reported, and with them the jumps that they confirm. All of the test audio is generated, and none came from a real recorder.
 - Clean audio at 16 to 192 kHz gives every frame, to within a sample (two above 48 kHz).
 - At 48 kHz, 25 fps play from 0.02 to 5 times normal speed gives every frame. Its place is only tested to within one bit of the 80.
 - At 48 kHz and normal speed, no frame is lost to white noise 8 dB below the signal, hum as strong as it, a dull or sagging recording, an offset of half its level, or inverted polarity. Lower sample rates bear less, and at 16 kHz that hum makes the whole recording a gap.
