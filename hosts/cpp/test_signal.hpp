@@ -21,6 +21,7 @@ struct Format {
 };
 
 inline constexpr Format film{timecode_Rate_fps24, 24, 24};
+inline constexpr Format pulled_down_film{timecode_Rate_fps24, 24, 24000.0 / 1001};
 inline constexpr Format pal{timecode_Rate_fps25, 25, 25};
 inline constexpr Format thirty{timecode_Rate_fps30, 30, 30};
 inline constexpr Format drop_frame{timecode_Rate_fps2997_drop, 30, 30000.0 / 1001};
@@ -41,6 +42,8 @@ struct Tape {
   Format format;
   // As on most generators, the user bits are 0, and the parity bit makes each word begin alike.
   bool is_steady = false;
+  // Some steady generators leave the parity bit at 0.
+  bool uses_parity = true;
   std::vector<Time> times = {};
   std::vector<bool> half_cells = {};
 
@@ -60,7 +63,7 @@ struct Tape {
     uint64_t data = is_steady ? 0 : (times.size() * 0x9E3779B97F4A7C15) & 0xF0F0F0F0F0F0F0F0;
     for (int i = 0; i < 8; i++) data |= uint64_t(digits[i]) << (8 * i);
     const int parity_bit = format.numbers_per_second == 25 ? 59 : 27;
-    if (is_steady && std::bitset<64>(data).count() % 2 == 0) data |= uint64_t(1) << parity_bit;
+    if (is_steady && uses_parity && std::bitset<64>(data).count() % 2 == 0) data |= uint64_t(1) << parity_bit;
 
     bool is_high = !half_cells.empty() && half_cells.back();
     for (int bit = 0; bit < 80; bit++) {
@@ -133,6 +136,22 @@ inline void high_pass(Audio &audio, double hertz) {
   Audio lows{audio.sample_rate, audio.samples};
   low_pass(lows, hertz);
   for (size_t i = 0; i < audio.samples.size(); i++) audio.samples[i] -= lows.samples[i];
+}
+
+enum class Pass { low, high };
+
+// These are the two-pole filters of the Audio EQ Cookbook.
+inline void two_pole(Audio &audio, Pass pass, double hertz, double q) {
+  const double angle = 2 * std::acos(-1.0) * hertz / audio.sample_rate;
+  const double cosine = std::cos(angle), alpha = std::sin(angle) / (2 * q);
+  const double b1 = (pass == Pass::low ? 1 - cosine : -1 - cosine) / (1 + alpha), b0 = std::abs(b1) / 2;
+  const double a1 = -2 * cosine / (1 + alpha), a2 = (1 - alpha) / (1 + alpha);
+  double x1 = 0, x2 = 0, y1 = 0, y2 = 0;
+  for (float &sample : audio.samples) {
+    const double y = b0 * (sample + x2) + b1 * x1 - a2 * y2 - a1 * y1;
+    x2 = x1, x1 = sample, y2 = y1, y1 = y;
+    sample = y;
+  }
 }
 
 inline void silence(Audio &audio, size_t start, size_t end) {
