@@ -65,9 +65,70 @@ static void test_a_thin_and_dull_recording() {
   }
 }
 
-int main() {
+// Draws a number whose logarithm is spread evenly.
+static double between(double low, double high, std::mt19937 &random) {
+  return low * std::pow(high / low, random() / 4294967296.0);
+}
+
+static Tape tape_at_random(const Format &format, int count, std::mt19937 &random) {
+  const int hours = random() % 24, minutes = random() % 60, seconds = random() % 60, frames = 2 + random() % 22;
+  return Tape{format, true, random() % 4 != 0}.record(hours, minutes, seconds, frames, count);
+}
+
+// Most of the bass cuts are near the one that makes a 0 sag through zero before its end, which is
+// where words are misread. The rest may be anywhere.
+static void filter_at_random(Audio &audio, const Format &, std::mt19937 &random) {
+  const int stages = 1 + random() % 3;
+  const double cut = (random() % 4 ? between(500, 900, random) : between(50, 5000, random)) / stages;
+  const double q = between(0.6, stages == 1 ? 2.5 : 1.2, random);
+  const bool has_single_poles = stages > 1 && random() % 2;
+  for (int i = 0; i < stages; i++) {
+    if (has_single_poles) {
+      high_pass(audio, cut), high_pass(audio, cut);
+    } else {
+      two_pole(audio, Pass::high, cut, q);
+    }
+  }
+  two_pole(audio, Pass::low, between(2000, 16000, random), 0.707);
+
+  // Some recordings are reversed after they were filtered.
+  if (random() % 4 == 0) {
+    std::reverse(audio.samples.begin(), audio.samples.end());
+    std::reverse(audio.head.begin(), audio.head.end());
+  }
+}
+
+using Distortion = void(Audio &, const Format &, std::mt19937 &);
+
+// A word has no checksum, so this only shows that forgery is rare.
+static void test_no_clip_is_forged(const char *name, Distortion distort, int rounds) {
+  const Format formats[] = {pulled_down_film, film, pal, thirty, drop_frame};
+  const int sample_rates[] = {44100, 48000, 48000, 96000};
+  int forged = 0, read_truly = 0;
+  for (int seed = 0; seed < rounds; seed++) {
+    std::mt19937 random(seed);
+    const Tape tape = tape_at_random(formats[seed % 5], 5, random);
+    Audio audio = play(tape, sample_rates[seed % 4], random() % 2 ? 1 : -1);
+    distort(audio, tape.format, random);
+
+    const Outcome outcome = read(tape, audio);
+    if (outcome.is_forged) std::printf("The %s clip of seed %d is forged.\n", name, seed);
+    forged += outcome.is_forged;
+    read_truly += outcome.true_frames > 0;
+  }
+  name_case(name, forged, read_truly);
+  EXPECT(forged == 0);
+
+  // Distortion that does no harm is no excuse to report nothing.
+  EXPECT(read_truly > rounds / 5);
+}
+
+// An argument sets how many clips of each kind to try.
+int main(int argc, char **argv) {
+  const int rounds = argc > 1 ? std::stoi(argv[1]) : 15000;
   test_a_resonant_bass_cut();
   test_a_steep_bass_cut_in_reverse();
   test_a_thin_and_dull_recording();
+  test_no_clip_is_forged("filtered", filter_at_random, rounds);
   std::puts("All tests passed.");
 }
