@@ -65,6 +65,14 @@ static void test_a_thin_and_dull_recording() {
   }
 }
 
+static void test_two_timecodes_on_one_channel() {
+  name_case("two timecodes");
+  const Tape tape = Tape{pal, true}.record(10, 0, 0, 0, 250);
+  Audio audio = play(tape, 48000);
+  mix_in(audio, play(Tape{pal, true}.record(2, 37, 21, 0, 251), 48000), 0.6, 2);
+  EXPECT(!read(tape, audio).is_forged);
+}
+
 // Draws a number whose logarithm is spread evenly.
 static double between(double low, double high, std::mt19937 &random) {
   return low * std::pow(high / low, random() / 4294967296.0);
@@ -129,6 +137,7 @@ int main(int argc, char **argv) {
   test_a_resonant_bass_cut();
   test_a_steep_bass_cut_in_reverse();
   test_a_thin_and_dull_recording();
+  test_two_timecodes_on_one_channel();
   test_no_clip_is_forged("filtered", filter_at_random, rounds);
   std::puts("All tests passed.");
 }

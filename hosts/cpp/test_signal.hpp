@@ -125,6 +125,11 @@ inline void add_hum(Audio &audio, double strength) {
   for (size_t i = 0; i < audio.samples.size(); i++) audio.samples[i] += level * strength * std::sin(step * i);
 }
 
+// Adds another signal at this gain, without its first `skipped` samples.
+inline void mix_in(Audio &audio, const Audio &other, double gain, size_t skipped) {
+  for (size_t i = 0; i < audio.samples.size(); i++) audio.samples[i] += gain * other.samples.at(i + skipped);
+}
+
 // Both filters have one pole, as a cheap recorder's input does.
 inline void low_pass(Audio &audio, double hertz) {
   const double pull = 1 - std::exp(-2 * std::acos(-1.0) * hertz / audio.sample_rate);
