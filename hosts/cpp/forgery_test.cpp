@@ -106,6 +106,16 @@ static void filter_at_random(Audio &audio, const Format &, std::mt19937 &random)
   }
 }
 
+// Adds a quieter timecode. Most are nearly in step and at about two thirds of the level, which is
+// where words are misread. The rest may be anywhere.
+static void mix_at_random(Audio &audio, const Format &format, std::mt19937 &random) {
+  const double cell = audio.sample_rate / format.frames_per_second / 80;
+  const double gain = random() % 4 ? between(0.55, 0.8, random) : between(0.1, 0.95, random);
+  const size_t skipped = cell * (random() % 4 ? between(80, 80.25, random) : between(1, 80, random));
+  const Audio other = play(tape_at_random(format, 7, random), audio.sample_rate, audio.head[0] == 0 ? 1 : -1);
+  mix_in(audio, other, random() % 2 ? gain : -gain, skipped);
+}
+
 using Distortion = void(Audio &, const Format &, std::mt19937 &);
 
 // A word has no checksum, so this only shows that forgery is rare.
@@ -139,5 +149,6 @@ int main(int argc, char **argv) {
   test_a_thin_and_dull_recording();
   test_two_timecodes_on_one_channel();
   test_no_clip_is_forged("filtered", filter_at_random, rounds);
+  test_no_clip_is_forged("mixed", mix_at_random, rounds);
   std::puts("All tests passed.");
 }
