@@ -4,7 +4,7 @@
 - **Should a frame get the project's rate when its own number rules that rate out,** as frame 27 does 25? It does, since the ticket makes no exception, and it's marked as given. Its time is right, but its count is that of frame 2 of the next second, and estimates count on from there. The alternative is to leave its stretch with no rate, and so with no starting time and no flag.
 
 ## Rules that must always hold
-1. I'm never given a wrong time as one that was read. A frame is only reported as one of at least three that lie back to back and count in order. The one accepted limit is rare forgery by damage that repeats in every frame.
+1. I'm never given a wrong time as one that was read. A frame is only reported as one of at least three that lie back to back and count in order. The one accepted limit is rare forgery by damage that repeats in every frame, such as buzz, a filter or a second timecode.
 2. Whatever can't be trusted is reported as a gap. Every sample is in exactly one frame or one gap, in order.
 3. The numbers that drop-frame counting skips are never reported as a break.
 4. A real jump is reported, once, and only after the frames that follow it confirm it. One damaged frame is a gap and never a jump.
@@ -30,6 +30,7 @@
 - The rate is settled by the ends of two seconds, and is learned again after a jump, or a gap or turn across which the length of a frame changes by over 2%. A stretch with just one such end goes by that one, so a jump there from frame 23 or 24 to the next second passes for a lower rate.
 - While the rate is unknown, a frame at either end of a stretch is a gap if several numbers would fit there. That's one that's alone in its second, or a 24 or 25 that's the stretch's latest time.
 - A frame is a gap if one edge in its data is far out of place while the rest are on time, since a click or a dropout there may have changed a digit. So buzz or dropouts in every frame can make a whole recording a gap.
+- A frame is a gap if a bit of its time is over a quarter too long or short when it's measured between the signal's steps, and not its zero crossings. So a deep bass cut, or a second timecode at over half the level, can make a whole recording a gap. A frame of over about 250,000 samples isn't checked in this way.
 - A burst that falls at the same place in each frame, as mains buzz does at 25 and 30 fps, can forge a digit with every edge on time. In trials, ringing bursts of up to four times the signal's level did so in 4 of 200,000 recordings, and a brief flip of polarity in every frame did in 2 of 100.
 - A frame needs the edge that closes it, so the last one before silence may be part of the gap. The start and the end of the audio count as edges.
 - A gap is reported when it's over, which is with the next trusted frame or at `finish`.

@@ -4,24 +4,32 @@
 // first whole word after a dropout can be read.
 
 import ./counting { Time }
-import ./word { Word, sync_intervals }
+import ./word { Word, data_bits, sync_intervals, time_bits }
 
 pub type Direction = forward | reverse
 
 // A word that was read, which may still be wrong. It runs from one edge to another, and those are
 // positions in the audio, in samples.
-pub data Reading { time: Time, direction: Direction, start: F64, end: F64 }
+pub data Reading {
+  time: Time,
+  direction: Direction,
+  start: F64,
+  end: F64,
+  // The edges around each bit of the time, except bit 0, which can't be wrong and count in order.
+  time_cells: List<(Edge, Edge)>,
+}
+
+// `sign` is 1 or -1, and is the same for a word's edges that go the same way.
+pub data Edge { position: F64, sign: F64 }
 
 // A word has at most 160 intervals.
 const edges_kept = 256
-
-type ReversedWord { word: Word, start: F64 }
 
 pub type Framer {
   // A ring of the latest edges. Its first zeros make the start of the audio count as one.
   edges: [F64; edges_kept] = [0.0; edges_kept],
   newest: u8 = 0,
-  reversed: ReversedWord? = none,
+  reversed: Word? = none,
 }
 
 pub fn Framer.new() -> Framer { Framer {} }
@@ -51,10 +59,7 @@ fn Framer.read_forward(self) -> Reading? {
     match word.add(@interval(u8(age))) {
       :unfinished => {}
       :broken => break
-      :complete => {
-        start = @edge(u8(age + 1))
-        return Reading { time: try word.time(), direction: :forward, start, end: @edge(0) }
-      }
+      :complete => return @reading_of(word, :forward)
     }
   }
 
@@ -62,26 +67,47 @@ fn Framer.read_forward(self) -> Reading? {
 }
 
 // In reverse play the sync word comes first, so the rest is read as it arrives.
-fn Framer.find_reversed_sync(self) -> ReversedWord? {
+fn Framer.find_reversed_sync(self) -> Word? {
   var word = @begin_word()
   for age in reverse 0..sync_intervals {
     if word.add(@interval(u8(age))) is :broken { return none }
   }
 
-  ReversedWord { word, start: @edge(sync_intervals) }
+  word
 }
 
 fn Framer.continue_reversed(edit self) -> Reading? {
   var reversed = try @reversed.take()
-  match reversed.word.add(@interval(0)) {
+  match reversed.add(@interval(0)) {
     :unfinished => {
       @reversed = reversed
       none
     }
     :broken => none
-    :complete => {
-      time = try reversed.word.time()
-      Reading { time, direction: :reverse, start: reversed.start, end: @edge(0) }
-    }
+    :complete => @reading_of(reversed, :reverse)
   }
+}
+
+// Takes a complete word, which ends at the newest edge.
+fn Framer.reading_of(self, word: Word, direction: Direction) -> Reading? {
+  time = try word.time()
+  intervals = u8(sync_intervals + data_bits + word.bits.count_ones())
+
+  var time_cells = List<(Edge, Edge)>(), age: u8 = if direction is :forward { intervals } else { 0 }
+  time_cells.reserve(32)
+  for bit in 0..data_bits {
+    taken: u8 = if (word.bits >> bit) & 1 == 1 { 2 } else { 1 }
+    next = if direction is :forward { age -% taken } else { age +% taken }
+    if bit > 0 and (time_bits >> bit) & 1 == 1 {
+      time_cells.push((@signed_edge(age), @signed_edge(next)))
+    }
+
+    age = next
+  }
+
+  Reading { time, direction, start: @edge(intervals), end: @edge(0), time_cells }
+}
+
+fn Framer.signed_edge(self, age: u8) -> Edge {
+  Edge { position: @edge(age), sign: if age % 2 == 0 { 1.0 } else { -1.0 } }
 }

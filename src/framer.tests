@@ -29,8 +29,30 @@ fn read_edges(edges: [F64]) -> List<Reading> {
 
 test "any word is read in both directions, whatever its user bits" (time: Time, spare: u64) {
   bits = word_bits(time, spare)
-  expect read(bits) == [Reading { time, direction: :forward, start: 100.0, end: 1700.0 }]
-  expect read(bits.reversed()) == [Reading { time, direction: :reverse, start: 100.0, end: 1700.0 }]
+  direction = each(Direction.all)
+  [reading] = read(if direction is :forward { bits } else { bits.reversed() }) else never
+  expect reading.time == time and reading.direction == direction
+  expect reading.start == 100.0 and reading.end == 1700.0
+}
+
+test "a reading has the cells of its time, and which of their edges go the same way" (
+  time: Time,
+  spare: u64,
+) {
+  bits = word_bits(time, spare)
+  is_forward = each(true, false)
+  cells = read(if is_forward { bits } else { bits.reversed() })[0].time_cells
+  numbers = [
+    1, 2, 3, 8, 9, 10, 16, 17, 18, 19, 24, 25, 26, 32, 33, 34, 35, 40, 41, 42, 48, 49, 50, 51, 56,
+    57,
+  ]
+  expect cells.size == numbers.size
+
+  (origin, cell) = if is_forward { (100.0, 20.0) } else { (1700.0, -20.0) }
+  for index, (a, b) in cells {
+    expect a.position == origin + cell * F64(numbers[index]) and b.position == a.position + cell
+    expect (a.sign == b.sign) == bits[numbers[index]]
+  }
 }
 
 test "a word is read at any speed, even one that changes by half within it" {

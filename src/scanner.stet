@@ -5,9 +5,11 @@
 // smoothing of the one before and half as many samples. Together they cost twice what the first
 // does, and there's no lock to lose when the speed changes.
 
+import arrays
 import ./framer { Framer, Reading }
 import ./sighting { Sighting }
 import ./slicer { Slicer }
+import ./waveform { Waveform }
 
 // The last lane averages 256 samples, which suits a tenth of normal speed at 192 kHz.
 const lane_count = 8
@@ -15,7 +17,12 @@ const lane_count = 8
 // A lane's place in the row. Each of its levels is the mean of `2 << depth` samples.
 type Depth = Int where 0 <= it < lane_count
 
-type Lane { previous: F64 = 0.0, slicer: Slicer = Slicer(), framer: Framer = Framer() }
+type Lane {
+  waveform: Waveform,
+  previous: F64 = 0.0,
+  slicer: Slicer = Slicer(),
+  framer: Framer = Framer(),
+}
 
 pub type Scanner {
   lanes: [Lane; lane_count],
@@ -25,7 +32,9 @@ pub type Scanner {
 }
   claim @sighted_to <= @sample_count
 
-pub fn Scanner.new() -> Scanner { Scanner { lanes: [Lane {}; lane_count] } }
+pub fn Scanner.new() -> Scanner {
+  Scanner { lanes: arrays.filled_by(depth => Lane { waveform: Waveform(F64(1 << depth)) }) }
+}
 
 // Sightings come in order, and never overlap.
 pub spec fn Scanner.has_moved_on(self, from: Int, found: Sighting?) -> Bool {
@@ -47,6 +56,7 @@ pub fn Scanner.add(edit self, sample: F32) -> Sighting? {
   var level = if sample.is_finite() { F64(sample) } else { 0.0 }, found: Sighting? = none
   for depth in 0..lane_count {
     edit lane = @lanes[depth]
+    lane.waveform.add(level, @sample_count >> depth)
     level = (level + replace(edit lane.previous, level)) / 2.0
     if lane.slicer.add(level) is some(edge) {
       reading = lane.framer.add_edge(max(edge, 0.0) * F64(1 << depth))
@@ -86,10 +96,17 @@ fn Scanner.accept(edit self, reading: Reading, depth: Depth) -> Sighting? {
 
   // Lanes disagree a little about the edge that two frames share, but by less than half a bit.
   if (start - @sighted_to).abs() <= (end - start) / 160 { start = @sighted_to }
-  if not @sighted_to <= start < end { return none }
+  if not @sighted_to <= start < end or not @is_borne_out(reading) { return none }
 
   @sighted_to = end
   Sighting { time: reading.time, direction: reading.direction, start, end }
+}
+
+// The lane with the most detail that still holds a word judges it. One that's too slow for them
+// all, at over 250,000 samples, goes by its crossings alone.
+fn Scanner.is_borne_out(self, reading: Reading) -> Bool {
+  judge = @lanes.first_where(lane => lane.waveform.holds(reading)) else return true
+  judge.waveform.bears_out(reading)
 }
 
 // A lane that averages over more than half a bit all but erases a 1. It can then smooth a short

@@ -5,8 +5,11 @@
 
 import ./counting { FrameNumber, Hour, Minute, Second, Time }
 
-const word_bits = 80
-const data_bits = 64
+pub const word_bits = 80
+pub const data_bits = 64
+
+// The bits that `Word.time` reads.
+pub const time_bits: u64 = 0x030f_070f_070f_070f
 
 // Bits 64 to 79 of every word, with bit 64 lowest. They take 29 intervals.
 const sync_word = 0b1011_1111_1111_1100
@@ -56,7 +59,7 @@ fn Jitter.has_stray(self, cell: F64) -> Bool {
 pub type Word {
   cell: F64,
   bits_left: Int where 0 <= it <= word_bits,
-  bits: u64 = 0,
+  pub readonly bits: u64 = 0,
   first_half: F64? = none,
   jitter: Jitter = Jitter {},
 }
