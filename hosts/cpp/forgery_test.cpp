@@ -98,12 +98,7 @@ static void filter_at_random(Audio &audio, const Format &, std::mt19937 &random)
     }
   }
   two_pole(audio, Pass::low, between(2000, 16000, random), 0.707);
-
-  // Some recordings are reversed after they were filtered.
-  if (random() % 4 == 0) {
-    std::reverse(audio.samples.begin(), audio.samples.end());
-    std::reverse(audio.head.begin(), audio.head.end());
-  }
+  if (random() % 4 == 0) reverse(audio);
 }
 
 // Adds a quieter timecode. Most are nearly in step and at about two thirds of the level, which is

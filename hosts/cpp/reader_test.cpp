@@ -108,6 +108,28 @@ static void test_a_generator_that_rounds_its_edges_loses_nothing() {
   }
 }
 
+// Rounding can put the audio's first or last edge just outside it.
+static void expect_every_inner_frame(const Tape &tape, const Audio &audio) {
+  const Found found = read_checked(tape, audio);
+  const size_t inner = std::count_if(found.frames.begin(), found.frames.end(), [&](const Frame &frame) {
+    const std::string time = to_string(frame.time);
+    return time != to_string(tape.times.front()) && time != to_string(tape.times.back());
+  });
+  EXPECT(inner == tape.times.size() - 2 && found.jumps.empty());
+}
+
+static void test_a_generator_at_another_sample_rate_loses_nothing() {
+  const Tape dropping = Tape{drop_frame, true}.record(1, 0, 0, 2, 75);
+  for (int sample_rate : {44100, 48000, 96000}) {
+    name_case("24 kHz generator", sample_rate);
+    expect_every_inner_frame(dropping, play_rounded(dropping, 24000, sample_rate));
+  }
+
+  name_case("48 kHz generator");
+  const Tape pulled_down = Tape{pulled_down_film, true}.record(1, 0, 0, 2, 75);
+  expect_every_inner_frame(pulled_down, play_rounded(pulled_down, 48000, 44100));
+}
+
 static void test_slow_and_fast_play() {
   Tape tape = Tape{pal}.record(23, 59, 59, 10, 40);
   for (double speed : {0.02, 0.1, 0.5, 2.0, 5.0, -0.1, -5.0}) {
@@ -446,6 +468,7 @@ int main(int argc, char **argv) {
   const int rounds = argc > 1 ? std::stoi(argv[1]) : 300;
   test_clean_audio_is_read_to_the_sample();
   test_a_generator_that_rounds_its_edges_loses_nothing();
+  test_a_generator_at_another_sample_rate_loses_nothing();
   test_slow_and_fast_play();
   test_drifting_speed_is_followed();
   test_a_poor_recording_loses_nothing();

@@ -112,6 +112,32 @@ inline Audio play(const Tape &tape, int sample_rate, double speed = 1) {
   return play(tape, sample_rate, [=](double) { return speed; });
 }
 
+// Records a generator that puts each edge on the nearest of its own samples. Each recorded sample is
+// the mean over its span. The generator's clock is ahead by `lead`, as a share of a recorded sample.
+inline Audio play_rounded(const Tape &tape, int generator_rate, int sample_rate, double lead = 0) {
+  const double pace = tape.format.frames_per_second;
+  auto edge = [&](size_t half_cell) {
+    return std::round(half_cell * generator_rate / (160 * pace)) * sample_rate / generator_rate - lead;
+  };
+
+  Audio audio{sample_rate, std::vector<float>(edge(tape.half_cells.size()))};
+  for (size_t half_cell = 0; half_cell < tape.half_cells.size(); half_cell++) {
+    const double from = std::max(edge(half_cell), 0.0), to = edge(half_cell + 1);
+    for (size_t i = from; i < to && i < audio.samples.size(); i++) {
+      const double share = std::min(to, i + 1.0) - std::max(from, double(i));
+      audio.samples[i] += share * (tape.half_cells[half_cell] ? level : -level);
+    }
+  }
+  for (size_t i = 0; i <= audio.samples.size(); i++) audio.head.push_back((i + lead) * pace / sample_rate);
+  return audio;
+}
+
+// Turns a finished recording back to front.
+inline void reverse(Audio &audio) {
+  std::reverse(audio.samples.begin(), audio.samples.end());
+  std::reverse(audio.head.begin(), audio.head.end());
+}
+
 // Adds white noise that's this many decibels below the signal.
 inline void add_noise(Audio &audio, double decibels_below, unsigned seed = 1) {
   std::mt19937 random(seed);
