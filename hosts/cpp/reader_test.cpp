@@ -130,6 +130,24 @@ static void test_a_generator_at_another_sample_rate_loses_nothing() {
   expect_every_inner_frame(pulled_down, play_rounded(pulled_down, 48000, 44100));
 }
 
+static void test_any_generator_and_recorder_lose_nothing() {
+  std::mt19937 random(1);
+  for (const Format &format : {pulled_down_film, film, pal, thirty, drop_frame}) {
+    for (int generator_rate : {16000, 22050, 24000, 32000, 44100, 48000, 96000}) {
+      for (int sample_rate : {44100, 48000, 96000, 192000}) {
+        for (bool is_reversed : {false, true}) {
+          name_case("generator", format.frames_per_second, generator_rate, sample_rate, is_reversed);
+          const int hours = random() % 24, minutes = random() % 60, seconds = random() % 60;
+          const Tape tape = Tape{format, random() % 2 == 0}.record(hours, minutes, seconds, 2, 40);
+          Audio audio = play_rounded(tape, generator_rate, sample_rate, random() % 100 / 100.0);
+          if (is_reversed) reverse(audio);
+          expect_every_inner_frame(tape, audio);
+        }
+      }
+    }
+  }
+}
+
 static void test_slow_and_fast_play() {
   Tape tape = Tape{pal}.record(23, 59, 59, 10, 40);
   for (double speed : {0.02, 0.1, 0.5, 2.0, 5.0, -0.1, -5.0}) {
@@ -469,6 +487,7 @@ int main(int argc, char **argv) {
   test_clean_audio_is_read_to_the_sample();
   test_a_generator_that_rounds_its_edges_loses_nothing();
   test_a_generator_at_another_sample_rate_loses_nothing();
+  test_any_generator_and_recorder_lose_nothing();
   test_slow_and_fast_play();
   test_drifting_speed_is_followed();
   test_a_poor_recording_loses_nothing();
