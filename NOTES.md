@@ -29,7 +29,7 @@
 - Only the drop-frame flag makes skipped numbers legal. Without it they're a jump, and with it a frame that carries a skipped number is a gap.
 - The rate is settled by the ends of two seconds, and is learned again after a jump, or a gap or turn across which the length of a frame changes by over 2%. A stretch with just one such end goes by that one, so a jump there from frame 23 or 24 to the next second passes for a lower rate.
 - While the rate is unknown, a frame at either end of a stretch is a gap if several numbers would fit there. That's one that's alone in its second, or a 24 or 25 that's the stretch's latest time.
-- A frame is a gap if one edge in its data is far out of place while the rest are on time, since a click or a dropout there may have changed a digit. So buzz or dropouts in every frame can make a whole recording a gap.
+- A frame is a gap if one edge in its data is far out of place while the rest are on time, since a click or a dropout there may have changed a digit. So buzz or dropouts in every frame can make a whole recording a gap. It's no gap if all the later edges move with it, by up to 17% of a bit, as they do when a generator rounds to its own samples.
 - A frame is a gap if a bit of its time is over a quarter too long or short when it's measured between the signal's steps, and not its zero crossings. So a deep bass cut, or a second timecode at over half the level, can make a whole recording a gap. A frame of over about 250,000 samples isn't checked in this way.
 - A burst that falls at the same place in each frame, as mains buzz does at 25 and 30 fps, can forge a digit with every edge on time. In trials, ringing bursts of up to four times the signal's level did so in 4 of 200,000 recordings, and a brief flip of polarity in every frame did in 2 of 100.
 - A frame needs the edge that closes it, so the last one before silence may be part of the gap. The start and the end of the audio count as edges.

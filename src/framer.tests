@@ -123,3 +123,12 @@ test "the edges at a word's ends and in its sync word may be out of place" {
   bits = word_bits(at(12, 34, 56, 17))
   expect read_edges(with_edge_moved(bits, each(0, 70, 80), each(4.0, -4.0), 20.0)).size == 1
 }
+
+test "edges may all slip by one of a slow generator's samples, and by no more" {
+  (samples, is_read) = each((2.0, true), (3.0, true), (4.0, false))
+  bits = word_bits(at(12, 34, 56, 17))
+  var edges = edges_of(bits)
+  slip = samples * each(1.0, -1.0)
+  for edit edge in edges[each(3..70)..] { edge += slip }
+  expect read_edges(edges).size == Int(is_read)
+}

@@ -32,16 +32,22 @@ const stray_fraction = 0.065
 const stray_samples = 1.25
 const stray_multiple = 10.0
 
+// A slower generator slips by more. One of its samples at 16 kHz is up to 15% of a cell, and
+// recording it adds a little. No interval may then be off the other way by more than `max_rebound`.
+const max_slip = 0.17
+const max_rebound = 0.05
+
 type Bit = u64 where it <= 1
 
 pub type Progress = unfinished | complete | broken
 
 // How far a word's intervals were from their expected lengths, in fractions of a cell.
-type Jitter { worst: F64 = 0.0, total: F64 = 0.0, count: F64 = 0.0 }
+type Jitter { most_over: F64 = 0.0, most_under: F64 = 0.0, total: F64 = 0.0, count: F64 = 0.0 }
 
 fn Jitter.add(edit self, error: F64) {
-  @worst = max(@worst, error)
-  @total += error
+  @most_over = max(@most_over, error)
+  @most_under = max(@most_under, -error)
+  @total += error.abs()
   @count += 1.0
 }
 
@@ -49,9 +55,17 @@ fn Jitter.add(edit self, error: F64) {
 // dropout can change bits within those limits, and if it comes every frame, as mains buzz does, the
 // wrong words vouch for each other. What gives it away is that the other edges are on time.
 fn Jitter.has_stray(self, cell: F64) -> Bool {
-  @worst > stray_fraction
-    and @worst * cell > stray_samples
-    and @worst * @count > stray_multiple * @total
+  worst = max(@most_over, @most_under)
+  worst > stray_fraction
+    and worst * cell > stray_samples
+    and worst * @count > stray_multiple * @total
+    and not @only_slips()
+}
+
+// A generator that rounds to its own samples gains or loses one now and then, and the later edges
+// all move with it. An edge that's moved alone makes one interval long and another short.
+fn Jitter.only_slips(self) -> Bool {
+  max(@most_over, @most_under) <= max_slip and min(@most_over, @most_under) <= max_rebound
 }
 
 // A word that's partly read. It's always read from bit 79 down to bit 0, whichever way the audio
@@ -79,7 +93,7 @@ pub fn Word.add(edit self, interval: F64) -> Progress {
   // ends are let off, since a cut or a generator's rounding often moves them.
   if 1 < @bits_left <= data_bits {
     expected = if is_half { 0.5 } else { 1.0 }
-    @jitter.add((interval / @cell - expected).abs())
+    @jitter.add(interval / @cell - expected)
   }
 
   if @first_half.take() is some(half) {
