@@ -137,6 +137,32 @@ static void test_a_learned_rate_is_kept() {
   for (const Frame &frame : dropping.frames) EXPECT(is_learned(frame, timecode_Rate_fps2997_drop));
 }
 
+static bool has_no_rate(const Frame &frame) { return !frame.rate.is_some && !frame.speed.is_some && !frame.is_rate_given; }
+
+static void test_a_clip_whose_numbers_rule_the_rate_out() {
+  const Audio audio = clip(thirty, 25, 5, 800);
+  for (int project_rate : {24, 25}) {
+    name_case("ruled out", project_rate);
+    const auto [frames, map] = read(audio, project_rate);
+    EXPECT(frames.size() == 4 && std::all_of(frames.begin(), frames.end(), has_no_rate));
+    EXPECT(to_string(frames[0].time) == "10:00:00:26" && to_string(frames[3].time) == "10:00:00:29");
+    EXPECT(!only_segment(map).rate.is_some && !only_segment(map).is_rate_given && at(map, 0) == "unknown");
+  }
+  EXPECT(at(read(audio, 30).map, 0) == "10:00:00:25 at 0.50, count 1080025, estimated");
+}
+
+static void test_each_stretch_is_judged_alone() {
+  name_case("two stretches");
+  Audio audio = clip(thirty, 10, 20, 0);
+  silence(audio, 13600, 15200);
+  const auto [frames, map] = read(audio, 25);
+  EXPECT(frames.size() == 8 + 10);
+  for (const Frame &frame : frames) {
+    EXPECT(frame.time.frames <= 17 ? is_given(frame, timecode_Rate_fps25) : frame.time.frames >= 20 && has_no_rate(frame));
+  }
+  EXPECT(map.segments().size() == 2 && at(map, 14400) == "unknown");
+}
+
 static void test_every_half_second_clip_has_its_starting_time() {
   for (const Format &format : {film, pal, thirty, drop_frame}) {
     for (int first = 0; first < format.numbers_per_second; first++) {
@@ -169,6 +195,8 @@ int main() {
   test_a_short_clip_in_reverse_at_half_speed();
   test_a_short_clip_that_opens_with_silence();
   test_a_learned_rate_is_kept();
+  test_a_clip_whose_numbers_rule_the_rate_out();
+  test_each_stretch_is_judged_alone();
   test_every_half_second_clip_has_its_starting_time();
   test_other_rates_are_refused();
   std::puts("All tests passed.");
