@@ -6,7 +6,7 @@ import ./src/map_rules { is_honest }
 import ./src/mapper { Mapper }
 import ./src/project_rate { ProjectRate, as_reported, breaks_no_rule, with_project_rate }
 import ./src/recording_map { RecordingMap }
-import ./src/rules { gives_no_rate, keeps_the_rules, only_fills_in_rates }
+import ./src/rules { gives_no_rate, has_possible_rates, keeps_the_rules, only_fills_in_rates }
 import ./src/scanner { Scanner, too_many_samples }
 import ./src/timeline { Event, SampleRate }
 import ./src/tracker { Tracker }
@@ -52,6 +52,7 @@ inline fn Reader.add(edit self, sample: F32) -> List<Event>? {
 // Ends the recording, and returns the rest of its events.
 export fn Reader.finish(take self) -> List<Event> {
   claim keeps_the_rules((old self).history() + result, old @scanner.sample_count)
+  claim has_possible_rates((old self).history() + result)
   claim identical(result, as_reported(last_events(old @scanner, old @tracker), old @project_rate))
   claim never panics
   claim terminates

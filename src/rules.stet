@@ -15,6 +15,13 @@ pub spec fn keeps_the_rules(events: [Event], sample_count: Int) -> Bool {
     and judges_every_break(events)
 }
 
+// No frame has a rate, learned or given, at which its number can't exist.
+pub spec fn has_possible_rates(events: [Event]) -> Bool {
+  every event in events {
+    if event is :frame(frame) and frame.rate is some(rate) { is_label(frame.time, rate) }
+  }
+}
+
 // A jump lies between two samples, and covers none.
 pub spec fn start_of(event: Event) -> Int {
   match event {
