@@ -1,7 +1,7 @@
 # Notes
 
 ## Open questions about the spec
-- **Should a frame get the project's rate when its own number rules that rate out,** as frame 27 does 25? It does, since the ticket makes no exception, and it's marked as given. Its time is right, but its count is that of frame 2 of the next second, and estimates count on from there. The alternative is to leave its stretch with no rate, and so with no starting time and no flag.
+None.
 
 ## Rules that must always hold
 1. I'm never given a wrong time as one that was read. A frame is only reported as one of at least three that lie back to back and count in order. The one accepted limit is rare forgery by damage that repeats in every frame, such as buzz, a filter or a second timecode.
@@ -15,11 +15,13 @@
 9. A tool that doesn't ask for a map pays nothing for it, in speed or memory. One that asks gets the same events.
 10. With no project rate, no frame is given one, and every answer rests on the audio alone.
 11. The project's rate never replaces one that was learned from the audio, and is never passed off as one.
+12. No frame is ever reported with a rate at which its number can't exist.
 
 ## Other rules
 ### Events
 - The frame rate is learned from the numbering: the drop-frame flag, or the frame at which a second ends. 23.976 and non-drop 29.97 are numbered like 24 and 30, so their frames have those rates at a speed of 0.999. A non-drop stretch that doesn't have two frames on each side of a second's end, and doesn't carry on at the same pace from one that did, has no `rate` or `speed` of its own, only its measured `frames_per_second`.
 - If the tool gives a project rate, each frame with no rate of its own gets that one and the speed that goes with it, and is marked as given. A project rate of 30 is non-drop, since drop-frame always shows its own rate.
+- The exception is a stretch of reported frames that lie back to back, count in order and have no learned rate, of which any has a frame number as high as the project's rate or higher. None of them gets that rate. Each stretch is judged alone.
 - The project's rate has no say in which frames, gaps and jumps are reported, or when. So in the rest of these rules on events, a rate is one that was learned. A given rate that differs from the next frame's learned one is no jump.
 - A frame's `start` is always its earliest sample in the audio. In reverse, the instant that its time names is therefore at `end`.
 - Three frames in a row confirm a jump, counting the one that it lands on. In non-drop timecode it's then held with those frames until their rate is settled, or they end.

@@ -133,7 +133,9 @@ the rate from 1440 is the project's
 ```
 A frame that would have no rate gets the project's, with the speed that goes with it, and its `is_rate_given` is true. One that shows its own rate keeps it. The map treats both alike. A segment's `is_rate_given` is true if that of all its read frames is.
 
-**If the project's rate isn't the clip's, the speeds, counts and estimates that rest on it can be wrong.** Nothing checks it against the clip, so even a frame 27 is given a project's 25. It has no effect on the times that are read, or on which gaps and jumps are reported.
+The exception is a stretch whose own numbers rule the project's rate out, as a frame 27 does 25. A stretch is frames with no learned rate that lie back to back and count in order. If any has a frame number as high as the project's rate or higher, they all stay without a rate, and nothing is estimated from them.
+
+**If the project's rate isn't the clip's, the speeds, counts and estimates that rest on it can be wrong.** Only a number that's too high gives that away, so frames :10 to :17 of a 30 fps clip still get a project's 25. It has no effect on the times that are read, or on which gaps and jumps are reported.
 
 ## What's proved
 These rules hold for any samples at all, with or without a project rate. They say that the answers agree with each other. **That the times, places and rates match the audio is only tested,** and so is the C++ wrapper.
@@ -146,7 +148,8 @@ Of all the events that `feed` and `finish` return for one recording:
 - Where two frames meet and count in drop-frame order, there's no jump, even if numbers are skipped.
 - Across a gap or a turn, there's a jump exactly if the two sides learned different rates from the audio, or play couldn't have got from one to the other. That can still miss a real jump. It allows 2% for drift, and if neither side learned a rate, the times may fit at any rate, even one that isn't the project's. NOTES.md has the exact rule.
 - Once a frame has been reported with a learned rate, one that meets it and counts on from it is reported as soon as it's read, with no gap or jump.
-- A project rate changes only the frames that would have no rate. Each gets that rate and its speed, and is marked as given. No other frame is ever marked.
+- A project rate changes only the frames that would have no rate. Each gets that rate and its speed, and is marked as given, unless its stretch has a number that's too high for that rate. No other frame is ever marked.
+- No frame has a rate, learned or given, at which its number can't exist.
 - The events are the same however the samples are split into blocks.
 - Every call ends, and none overflows, reads out of range or panics, unless memory runs out or one recording passes 2^56 samples.
 

@@ -4,9 +4,13 @@ must only panic explicitly
 
 import ./src/map_rules { is_honest }
 import ./src/mapper { Mapper }
-import ./src/project_rate { ProjectRate, as_reported, breaks_no_rule, with_project_rate }
+import ./src/project_rate {
+  ProjectRate, as_reported, breaks_no_rule, reports_more, with_project_rate,
+}
 import ./src/recording_map { RecordingMap }
-import ./src/rules { gives_no_rate, has_possible_rates, keeps_the_rules, only_fills_in_rates }
+import ./src/rules {
+  gives_no_rate, has_possible_rates, keeps_the_rules, only_fills_in_rates, splits_a_stretch,
+}
 import ./src/scanner { Scanner, too_many_samples }
 import ./src/timeline { Event, SampleRate }
 import ./src/tracker { Tracker }
@@ -18,7 +22,8 @@ pub type Reader { scanner: Scanner, tracker: Tracker, project_rate: ProjectRate?
 // Every event that this reader has returned.
 spec fn Reader.history(self) -> [Event] { as_reported(@tracker.timeline.history, @project_rate) }
 
-// If there's a project rate, it's given to each frame that doesn't show a rate of its own.
+// If there's a project rate, it's given to each frame that doesn't show a rate of its own,
+// unless a frame in the same stretch has a number that's too high for it.
 export fn Reader.new(sample_rate: SampleRate, project_rate: ProjectRate? = none) -> Reader {
   claim result.history().is_empty() and result.scanner.sample_count == 0
   claim never panics
@@ -35,13 +40,17 @@ export fn Reader.feed(edit self, samples: [F32]) -> List<Event> {
   claim never panics except [too_many_samples]
   claim terminates
 
+  spec earlier = @tracker.timeline.history
   var events = List<Event>()
   for index, sample in samples {
     invariant identical(self, after(old self, samples[..index]))
+    invariant identical(@tracker.timeline.history, earlier + events)
+    invariant not splits_a_stretch(earlier, events)
 
     if @add(sample) is some(settled) { events.append(settled) }
   }
 
+  proof reports_more(earlier, events, @project_rate)
   with_project_rate(events, @project_rate)
 }
 
@@ -62,13 +71,14 @@ export fn Reader.finish(take self) -> List<Event> {
   spec sample_count = scanner.sample_count
   events = last_events(scanner, tracker)
   proof breaks_no_rule(earlier + events, project_rate, sample_count)
+  proof reports_more(earlier, events, project_rate)
   with_project_rate(events, project_rate)
 }
 
 // Returns the events that the end of the audio settles, before any is given the project's rate.
 fn last_events(scanner: Scanner, take tracker: Tracker) -> List<Event> {
   proved require tracker.is_before(scanner.sighted_to)
-  claim gives_no_rate(result)
+  claim gives_no_rate(result) and not splits_a_stretch(old tracker.timeline.history, result)
 
   var ending = copy scanner
   events = if ending.finish() is some(sighting) { tracker.add(sighting) } else { [] }

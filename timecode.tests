@@ -84,11 +84,43 @@ test "a project rate that isn't the clip's doesn't make a dropout a jump" {
   expect outline(read(audio, [], 25)) == "20 frames, gap 6400..11200, {count - 35} frames"
 }
 
-test "a frame gets the project's rate even if that rate has no such number" {
-  times = times_from(at(10, 0, 0, 20), 10, :fps30)
-  frames = frames_in(read(audio_of(times, 2), [], 25))
-  expect frames.map(frame => frame.time) == times
-  expect frames.all(frame => frame.rate == :fps25 and frame.is_rate_given)
+test "no frame of a stretch gets the project's rate if one has a number that high" {
+  (count, project_rate, is_given) =
+    each((9, 24, true), (12, 24, false), (12, 25, false), (15, 30, true))
+  var audio = audio_of(times_from(at(10, 0, 0, 15), count, :fps30), 2)
+  if each(false, true) { audio.reverse() }
+
+  frames = frames_in(read(audio, [], project_rate))
+  expect frames.size == count
+  expect frames.all(
+    frame => frame.is_rate_given == is_given and (frame.rate is not none) == is_given
+  )
+}
+
+test "stretches that meet at a jump or a turn are judged alone" {
+  low = audio_of(times_from(at(10, 0, 0, 15), 5, :fps30), 2)
+  high = audio_of(times_from(at(10, 0, 0, 15), 15, :fps30), 2)
+  polarity: F32 = each(1.0, -1.0)
+  frames =
+    frames_in(read(each(low, low.reversed()) + high.map(sample => sample * polarity), [], 25))
+  expect frames.first_items(4).all(frame => frame.is_rate_given)
+  expect frames.last_items(14).all(frame => frame.rate is none)
+}
+
+// Frames of one direction count in order unless there's a jump between them.
+fn highest_in_stretch(events: [Event], index: Size, frame: Frame) -> Int {
+  var highest = 0
+  for step in [-1, 1] {
+    var i: Int = index
+    while events.get(i) is some(:frame(other))
+        and other.rate is none
+        and other.direction == frame.direction {
+      highest = max(highest, other.time.frames)
+      i += step
+    }
+  }
+
+  highest
 }
 
 data Clip { first: Time, rate: Rate, count: Int, is_reversed: Bool, silence: u8 }
@@ -108,12 +140,15 @@ test "a project rate changes nothing but the frames with no rate, however the bl
   }
 
   (project_rate, rate) = each((24, Rate.fps24), (25, Rate.fps25), (30, Rate.fps30))
-  var expected = read(audio)
-  for edit event in expected {
+  plain = read(audio)
+  var expected = copy plain
+  for index, event in plain {
     if event is :frame(frame) and frame.rate is none {
       expect not frame.time.is_drop_frame
+      if highest_in_stretch(plain, index, frame) >= project_rate { continue }
+
       speed = frame.frames_per_second / F64(project_rate)
-      event = :frame(Frame { ..frame, rate, speed, is_rate_given: true })
+      expected[index] = :frame(Frame { ..frame, rate, speed, is_rate_given: true })
     }
   }
 

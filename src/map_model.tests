@@ -63,7 +63,7 @@ fn bridged_by(a: Frame, b: Frame) -> Int? {
       F64((missing * length - (b.start - a.end)).abs()) <= F64(length) / 4.0
     })
 
-    if time == counted_as(b.time, rate) and fills { return missing }
+    if time == b.time and fills { return missing }
   }
 
   none
@@ -166,15 +166,8 @@ pub fn opposite(way: Direction) -> Direction {
   if way is :forward { :reverse } else { :forward }
 }
 
-// A number that's too high for a given rate counts as one of the next second's.
-fn counted_as(time: Time, rate: Rate) -> Time {
-  if time.frames < numbers_in_a_second(rate) { return time }
-  times_from(Time { ..time, frames: 0 }, 30, rate)[time.frames]
-}
-
 // Returns the time that's played after this one.
-pub fn next_played(label: Time, rate: Rate, way: Direction) -> Time {
-  time = counted_as(label, rate)
+pub fn next_played(time: Time, rate: Rate, way: Direction) -> Time {
   if way is :forward { return times_from(time, 2, rate)[1] }
 
   second = ((time.hours * 60 + time.minutes) * 60 + time.seconds + 86_399) % 86_400

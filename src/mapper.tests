@@ -154,12 +154,12 @@ test "a given rate bridges no jump or turn, and no gap that only another rate fi
   expect map.time_at(each(500, next[0].start - 1)) is none
 }
 
-test "a frame is read as it is, even if the project's rate has no such number" {
+test "nothing is counted or estimated from a number that rules the project's rate out" {
   map = map_of(played(times_from(at(0, 0, 0, 26), 3, :fps30), 0, 100), 100, project_rate: 25)
   expect map.time_at(100)
-    == Instant { time: at(0, 0, 0, 27), fraction: 0.0, count: 27, source: :read }
+    == Instant { time: at(0, 0, 0, 27), fraction: 0.0, count: none, source: :read }
   expect places(map, at(0, 0, 0, 27)) == [Place { start: 100, end: 200, source: :read }]
-  expect places(map, at(0, 0, 1, 4)) == [Place { start: 300, end: 400, source: :estimated }]
+  expect map.time_at(300) is none
 }
 
 test "a jump or a turn ends a segment" {

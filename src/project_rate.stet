@@ -4,27 +4,71 @@
 import ./counting { Rate }
 import ./rules {
   gives_no_rate, keeps_the_rules, covers, is_pair, vouches_for_frames, confirms_jumps,
-  marks_just_the_jumps, keeps_gaps_whole, names_both_sides, judges_every_break,
+  marks_just_the_jumps, keeps_gaps_whole, names_both_sides, judges_every_break, has_possible_rates,
+  rules_out, are_joined, is_bare_pair, splits_a_stretch,
 }
 import ./timeline { Event, Frame }
 
 // A project at 23.976 gives 24, and one at 29.97 gives 30.
 pub type ProjectRate = Int where it is 24 | 25 | 30
 
+// The tracker reports a stretch with no rate all at once, so each one here is whole.
 pub fn with_project_rate(take events: List<Event>, project_rate: ProjectRate?) -> List<Event> {
   claim identical(result, as_reported(old events, project_rate))
 
   given = project_rate else return events
-  events.map(event => with_rate_if_none(event, numbering_of(given)))
+  rate = numbering_of(given)
+  List.filled_by(events.size, i => {
+    if takes_rate(events, i, rate) { with_rate(events[i], rate) } else { events[i] }
+  })
 }
 
-fn with_rate_if_none(event: Event, rate: Rate) -> Event {
-  if event is :frame(frame) and frame.rate is none {
-    speed = rate.speed_at(frame.frames_per_second)
-    :frame(Frame { ..frame, rate, is_rate_given: true, speed })
-  } else {
-    event
+// Returns whether this event is a frame with no rate, in a stretch whose numbers all exist at this
+// one. Such a stretch is little over a second long, or it would have shown its own.
+fn takes_rate(events: [Event], index: Size, rate: Rate) -> Bool {
+  proved require index < events.size
+  claim result == is_given(events, index, rate)
+
+  :frame(frame) = events[index] else return false
+  if frame.rate is not none { return false }
+
+  var first = index, last = index
+  while meets_next(events, first - 1) {
+    invariant 0 <= first <= index and are_joined(events, first, index)
+    decreases first
+
+    first -= 1
   }
+
+  while meets_next(events, last) {
+    invariant index <= last < events.size and are_joined(events, index, last)
+    decreases events.size - last
+
+    last += 1
+  }
+
+  for other in first..last + 1 {
+    if events[other] is :frame(member) and not member.time.exists_at(rate) { return false }
+  }
+
+  true
+}
+
+fn meets_next(events: [Event], index: Int) -> Bool {
+  claim result == is_bare_pair(events, index)
+
+  0 <= index < events.size - 1
+    and events[index] is :frame(a)
+    and events[index + 1] is :frame(b)
+    and a.rate is none
+    and b.rate is none
+    and a.sighting().could_lead_to(b.sighting())
+}
+
+fn with_rate(event: Event, rate: Rate) -> Event {
+  :frame(frame) = event else return event
+  speed = rate.speed_at(frame.frames_per_second)
+  :frame(Frame { ..frame, rate, is_rate_given: true, speed })
 }
 
 // Drop-frame always shows its own rate, by its flag, so 30 is never that.
@@ -40,15 +84,46 @@ fn numbering_of(project_rate: ProjectRate) -> Rate {
 
 pub spec fn as_reported(events: [Event], project_rate: ProjectRate?) -> [Event] {
   given = project_rate else return events
-  events.map(event => with_rate_if_none(event, numbering_of(given)))
+  rate = numbering_of(given)
+  range_list(0, events.size).map(i => {
+    if is_given(events, i, rate) { with_rate(events[i], rate) } else { events[i] }
+  })
+}
+
+spec fn is_given(events: [Event], i: Int, rate: Rate) -> Bool {
+  events.get(i) is some(:frame(frame)) and frame.rate is none and not rules_out(events, i, rate)
+}
+
+// Events can be given the rate a call at a time, so long as no stretch is split between two calls.
+pub proof fn reports_more(before: [Event], after: [Event], project_rate: ProjectRate?) {
+  require not splits_a_stretch(before, after)
+  claim identical(
+    as_reported(before + after, project_rate),
+    as_reported(before, project_rate) + as_reported(after, project_rate),
+  )
+
+  if project_rate is some(given) {
+    spec rate = numbering_of(given)
+    prove every i in 0..before.size {
+      rules_out(before + after, i, rate) == rules_out(before, i, rate)
+    }
+
+    prove every i in 0..after.size {
+      rules_out(before + after, before.size + i, rate) == rules_out(after, i, rate)
+    }
+  }
 }
 
 // The rules go by learned rates alone, so they hold just as they did before any rate was given.
 pub proof fn breaks_no_rule(events: [Event], project_rate: ProjectRate?, sample_count: Int) {
   require keeps_the_rules(events, sample_count), gives_no_rate(events)
   claim keeps_the_rules(as_reported(events, project_rate), sample_count)
+  claim has_possible_rates(as_reported(events, project_rate))
 
   spec reported = as_reported(events, project_rate)
+  prove has_possible_rates(events)
+  prove every i in 0..events.size { are_joined(events, i, i) }
+  prove has_possible_rates(reported)
   prove covers(reported, 0, sample_count)
   prove every i in 0..events.size { is_pair(reported, i) == is_pair(events, i) }
   prove vouches_for_frames(reported)

@@ -225,15 +225,51 @@ pub spec fn may_be_split(first: Event, second: Event) -> Bool {
   }
 }
 
+// Some frame in the stretch around `i`, whose frames lie back to back and count in order, has a
+// number that can't exist at this rate.
+pub spec fn rules_out(events: [Event], i: Int, rate: Rate) -> Bool {
+  any j in 0..events.size {
+    events[j] is :frame(frame) and not is_label(frame.time, rate) and are_joined(events, i, j)
+  }
+}
+
+pub spec fn are_joined(events: [Event], i: Int, j: Int) -> Bool {
+  every k in min(i, j)..max(i, j) { is_bare_pair(events, k) }
+}
+
+// The events at `i` and `i + 1` are frames with no rate that count in order.
+pub spec fn is_bare_pair(events: [Event], i: Int) -> Bool {
+  0 <= i < events.size - 1
+    and events[i] is :frame(a)
+    and events[i + 1] is :frame(b)
+    and a.rate is none
+    and b.rate is none
+    and may_follow(a.sighting(), b.sighting(), none)
+}
+
+// A stretch of frames with no rate begins in one list, and goes on in the next.
+pub spec fn splits_a_stretch(before: [Event], after: [Event]) -> Bool {
+  before.last() is some(:frame(a))
+    and after.first() is some(:frame(b))
+    and a.rate is none
+    and may_follow(a.sighting(), b.sighting(), none)
+}
+
 // `given` is what a project rate should make of `plain`. A frame with no rate gets that one and its
-// speed, and says so. Nothing else changes.
+// speed, and says so, unless its stretch rules that rate out. Nothing else changes.
 pub spec fn only_fills_in_rates(plain: [Event], given: [Event], project_rate: ProjectRate) -> Bool {
+  rate: Rate = if project_rate == 24 {
+    :fps24
+  } else if project_rate == 25 {
+    :fps25
+  } else {
+    :fps30
+  }
+
   given.size == plain.size and every i, event in plain {
-    if event is :frame(bare) and bare.rate is none {
+    if event is :frame(bare) and bare.rate is none and not rules_out(plain, i, rate) {
       given[i] is :frame(frame)
-        and (project_rate, frame.rate) is (24, some(:fps24))
-          | (25, some(:fps25))
-          | (30, some(:fps30))
+        and frame.rate == rate
         and identical(frame.speed, bare.frames_per_second / F64(project_rate))
         and identical(frame, Frame {
           ..bare,

@@ -75,6 +75,8 @@ pub fn Timeline.add_run(edit self, run: [Sighting], rate: Rate?) -> List<Event> 
   proved require is_run(run, @reported_to()) and counts_in_order(run, rate)
   claim identical(@history, old @history + result)
   claim @reported_to() == run[run.size - 1].end
+  claim @last is some(last) and last.rate == rate and last.sighting() == run[run.size - 1]
+  claim not result.is_empty() and (if result[0] is :frame(first) { first.sighting() == run[0] })
 
   breaks = @breaks_before(run[0], rate)
   frames = frames_of(run, rate, @sample_rate)

@@ -3,7 +3,9 @@
 import ./appending { may_end_in_a_gap }
 import ./continuity { has_same_pace }
 import ./counting { Rate }
-import ./rules { counts_in_order, follows, gives_no_rate, keeps_the_rules }
+import ./rules {
+  counts_in_order, follows, gives_no_rate, keeps_the_rules, may_follow, splits_a_stretch,
+}
 import ./sighting { Sighting, is_run, min_run }
 import ./timeline { Event, SampleRate, Timeline }
 
@@ -14,14 +16,20 @@ pub type Tracker {
   pending: List<Sighting> = [],
 }
   claim is_run(@pending, @timeline.reported_to()) and counts_in_order(@pending, none)
+  claim if @timeline.last is some(last) and last.rate is none {
+    every sighting in @pending { not may_follow(last.sighting(), sighting, none) }
+  }
 
 pub fn Tracker.new(sample_rate: SampleRate) -> Tracker {
   Tracker { timeline: Timeline(sample_rate) }
 }
 
-// No sighting that it holds or has reported ends after this sample.
+// No sighting that it holds or has reported ends after this sample. Frames with no rate aren't
+// reported until a sighting has broken off from them, and so is pending.
 pub spec fn Tracker.is_before(self, sample: Int) -> Bool {
-  @timeline.reported_to() <= sample and every sighting in @pending { sighting.end <= sample }
+  @timeline.reported_to() <= sample
+    and (every sighting in @pending { sighting.end <= sample })
+    and (if @timeline.last is some(last) and last.rate is none { not @pending.is_empty() })
 }
 
 // Takes the next sighting, and returns the events that it settles.
@@ -37,6 +45,7 @@ pub fn Tracker.add(edit self, sighting: Sighting) -> List<Event> {
   }
 
   claim identical(@timeline.history, old @timeline.history + result)
+  claim not splits_a_stretch(old @timeline.history, result)
 
   if @timeline.add_if_next(sighting) is some(event) { return [event] }
 
@@ -51,6 +60,7 @@ pub fn Tracker.finish(take self, sample_count: Size) -> List<Event> {
   proved require @is_before(sample_count)
   claim keeps_the_rules(old @timeline.history + result, sample_count)
   claim gives_no_rate(result)
+  claim not splits_a_stretch(old @timeline.history, result)
 
   events = @end_run()
   gaps = @timeline.gap_up_to(sample_count)
@@ -69,6 +79,8 @@ fn Tracker.report_if_confirmed(edit self) -> List<Event> {
 // short to trust, it stays pending.
 fn Tracker.report_runs(edit self, rate: Rate) -> List<Event> {
   claim identical(@timeline.history, old @timeline.history + result)
+  claim not splits_a_stretch(old @timeline.history, result)
+  claim identical(@timeline.last, old @timeline.last) or @timeline.last?.rate == rate
   claim if (old @pending).last() is some(newest) {
     @is_before(newest.end)
   } else {
@@ -80,6 +92,12 @@ fn Tracker.report_runs(edit self, rate: Rate) -> List<Event> {
     invariant first <= index
       and counts_in_order(@pending[first..min(index + 1, @pending.size)], rate)
     invariant is_run(@pending[first..], @timeline.reported_to())
+    invariant not splits_a_stretch(old @timeline.history, events)
+    invariant if events.is_empty() {
+      identical(@timeline, old @timeline)
+    } else {
+      @timeline.last?.rate == rate
+    }
 
     is_newest = index + 1 == @pending.size
     if not is_newest and @pending[index].leads_to(@pending[index + 1], rate) { continue }
@@ -106,6 +124,13 @@ fn Tracker.rate_carried_over(self) -> Rate? {
 
 // Reports what can be trusted of frames that broke off before their rate was settled.
 fn Tracker.end_run(edit self) -> List<Event> {
+  claim identical(@timeline.history, old @timeline.history + result)
+  claim not splits_a_stretch(old @timeline.history, result)
+  claim if (old @pending).last() is some(newest) and @timeline.last is some(last) {
+    last.end <= newest.end
+      and (last.end < newest.end or last.rate is not none or last.sighting() == newest)
+  }
+
   events = if rates_shown_by(@pending).first() is some(rate) {
     @report_runs(rate)
   } else {

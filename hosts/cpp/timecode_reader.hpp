@@ -83,7 +83,8 @@ auto to_vector(List list) {
 // Reads the timecode in one channel of one recording. Use it from one thread at a time.
 class Reader {
  public:
-  // A project rate is 24, 25 or 30. It's given to each frame that doesn't show a rate of its own.
+  // A project rate is 24, 25 or 30. It's given to each frame that doesn't show a rate of its own,
+  // unless a frame in the same stretch has a number that's too high for it.
   explicit Reader(int64_t sample_rate, std::optional<double> project_rate = std::nullopt)
       : handle_(detail::open(timecode_Reader_new, sample_rate, project_rate)) {}
 
