@@ -73,6 +73,17 @@ static void test_two_timecodes_on_one_channel() {
   EXPECT(!read(tape, audio).is_forged);
 }
 
+// The click moves a 1 in the hours to the next cell, and leaves the edges nearly on time.
+static void test_a_click_does_not_pass_for_a_generators_slip() {
+  name_case("click");
+  const Tape tape = Tape{thirty, true}.record(16, 58, 34, 7, 3);
+  Audio audio = play(tape, 44100);
+  for (size_t start = 891; start < audio.samples.size(); start += 1470) {
+    for (size_t i = start; i < start + 8; i++) audio.samples[i] -= 3.59 * level;
+  }
+  EXPECT(!read(tape, audio).is_forged);
+}
+
 // Draws a number whose logarithm is spread evenly.
 static double between(double low, double high, std::mt19937 &random) {
   return low * std::pow(high / low, random() / 4294967296.0);
@@ -143,6 +154,7 @@ int main(int argc, char **argv) {
   test_a_steep_bass_cut_in_reverse();
   test_a_thin_and_dull_recording();
   test_two_timecodes_on_one_channel();
+  test_a_click_does_not_pass_for_a_generators_slip();
   test_no_clip_is_forged("filtered", filter_at_random, rounds);
   test_no_clip_is_forged("mixed", mix_at_random, rounds);
   std::puts("All tests passed.");
