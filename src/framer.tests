@@ -132,3 +132,14 @@ test "edges may all slip by one of a slow generator's samples, and by no more" {
   for edit edge in edges[each(3..70)..] { edge += slip }
   expect read_edges(edges).size == Int(is_read)
 }
+
+// At this size, one interval's error stands out, and the other's wouldn't by itself.
+test "edges that slip and then come even partway back spoil their word" {
+  bits = word_bits(at(12, 34, 56, 17))
+  (first, later, sign) = (each(3..70), each(1, 2, 5), each(1.0, -1.0))
+  (slip, rebound) = each((1.6, 0.8), (2.0, 0.9), (3.0, 1.5))
+  var edges = edges_of(bits)
+  for edit edge in edges[first..] { edge += sign * slip }
+  for edit edge in edges[first + later..] { edge -= sign * rebound }
+  expect read_edges(edges).is_empty()
+}
