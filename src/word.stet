@@ -33,9 +33,12 @@ const stray_samples = 1.25
 const stray_multiple = 10.0
 
 // A slower generator slips by more. One of its samples at 16 kHz is up to 15% of a cell, and
-// recording it adds a little. No interval may then be off the other way by more than `max_rebound`.
+// recording it adds a little.
 const max_slip = 0.17
-const max_rebound = 0.05
+
+// No interval may then be off the other way by more than this share of the slip. The expected cell
+// follows a slip by `tracking`, and so accounts for some.
+const max_rebound = 1.0 / 3.0
 
 type Bit = u64 where it <= 1
 
@@ -65,7 +68,8 @@ fn Jitter.has_stray(self, cell: F64) -> Bool {
 // A generator that rounds to its own samples gains or loses one now and then, and the later edges
 // all move with it. An edge that's moved alone makes one interval long and another short.
 fn Jitter.only_slips(self) -> Bool {
-  max(@most_over, @most_under) <= max_slip and min(@most_over, @most_under) <= max_rebound
+  slip = max(@most_over, @most_under)
+  slip <= max_slip and min(@most_over, @most_under) <= max_rebound * slip
 }
 
 // A word that's partly read. It's always read from bit 79 down to bit 0, whichever way the audio
