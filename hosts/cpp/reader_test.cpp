@@ -130,6 +130,13 @@ static void test_a_generator_at_another_sample_rate_loses_nothing() {
   expect_every_inner_frame(pulled_down, play_rounded(pulled_down, 48000, 44100));
 }
 
+// A cell is 11 of this generator's samples, and now and then 12, so its halves are never equal.
+static void test_a_generator_with_uneven_half_cells_loses_nothing() {
+  name_case("22.05 kHz generator");
+  const Tape tape = Tape{pal, true}.record(1, 0, 0, 2, 75);
+  expect_every_inner_frame(tape, play_rounded(tape, 22050, 48000));
+}
+
 static void test_any_generator_and_recorder_lose_nothing() {
   std::mt19937 random(1);
   for (const Format &format : {pulled_down_film, film, pal, thirty, drop_frame}) {
@@ -487,6 +494,7 @@ int main(int argc, char **argv) {
   test_clean_audio_is_read_to_the_sample();
   test_a_generator_that_rounds_its_edges_loses_nothing();
   test_a_generator_at_another_sample_rate_loses_nothing();
+  test_a_generator_with_uneven_half_cells_loses_nothing();
   test_any_generator_and_recorder_lose_nothing();
   test_slow_and_fast_play();
   test_drifting_speed_is_followed();
