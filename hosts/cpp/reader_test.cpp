@@ -145,10 +145,14 @@ static void test_any_generator_and_recorder_lose_nothing() {
         for (bool is_reversed : {false, true}) {
           name_case("generator", format.frames_per_second, generator_rate, sample_rate, is_reversed);
           const int hours = random() % 24, minutes = random() % 60, seconds = random() % 60;
-          const Tape tape = Tape{format, random() % 2 == 0}.record(hours, minutes, seconds, 2, 40);
-          Audio audio = play_rounded(tape, generator_rate, sample_rate, random() % 100 / 100.0);
-          if (is_reversed) reverse(audio);
-          expect_every_inner_frame(tape, audio);
+          const Tape drawn = Tape{format, random() % 2 == 0}.record(hours, minutes, seconds, 2, 40);
+
+          // A slip stands out most in a word with few 1s, as at the top of an hour.
+          for (const Tape &tape : {drawn, Tape{format, true}.record(1, 0, 0, 2, 40)}) {
+            Audio audio = play_rounded(tape, generator_rate, sample_rate, random() % 100 / 100.0);
+            if (is_reversed) reverse(audio);
+            expect_every_inner_frame(tape, audio);
+          }
         }
       }
     }
