@@ -143,3 +143,15 @@ test "edges that slip and then come even partway back spoil their word" {
   for edit edge in edges[first + later..] { edge -= sign * rebound }
   expect read_edges(edges).is_empty()
 }
+
+test "a slip is read among uneven half cells, but only if the sync word's are uneven too" {
+  bits = word_bits(at(1, 0, 0, 2))
+  (uneven_bits, is_read) = each((80, true), (64, false))
+  var edges = edges_of(bits, 22.0)
+  for bit in 0..uneven_bits {
+    if bits[bit] { edges[bit + bits[..bit].count(is_one => is_one) + 1] += 1.0 }
+  }
+
+  for edit edge in edges[each(5..45)..] { edge += 2.0 }
+  expect read_edges(edges).size == Int(is_read)
+}

@@ -45,7 +45,14 @@ type Bit = u64 where it <= 1
 pub type Progress = unfinished | complete | broken
 
 // How far a word's intervals were from their expected lengths, in fractions of a cell.
-type Jitter { most_over: F64 = 0.0, most_under: F64 = 0.0, total: F64 = 0.0, count: F64 = 0.0 }
+type Jitter {
+  most_over: F64 = 0.0,
+  most_under: F64 = 0.0,
+  total: F64 = 0.0,
+  count: F64 = 0.0,
+  // Every half cell in the sync word was off by at least this much.
+  unevenness: F64 = 0.5,
+}
 
 fn Jitter.add(edit self, error: F64) {
   @most_over = max(@most_over, error)
@@ -66,10 +73,11 @@ fn Jitter.has_stray(self, cell: F64) -> Bool {
 }
 
 // A generator that rounds to its own samples gains or loses one now and then, and the later edges
-// all move with it. An edge that's moved alone makes one interval long and another short.
+// all move with it. An edge that's moved alone makes one interval long and another short. So does a
+// generator whose cell is an odd number of samples, but it does that in the sync word too.
 fn Jitter.only_slips(self) -> Bool {
   slip = max(@most_over, @most_under)
-  slip <= max_slip and min(@most_over, @most_under) <= max_rebound * slip
+  slip <= max_slip and min(@most_over, @most_under) <= max_rebound * slip + @unevenness
 }
 
 // A word that's partly read. It's always read from bit 79 down to bit 0, whichever way the audio
@@ -98,6 +106,8 @@ pub fn Word.add(edit self, interval: F64) -> Progress {
   if 1 < @bits_left <= data_bits {
     expected = if is_half { 0.5 } else { 1.0 }
     @jitter.add(interval / @cell - expected)
+  } else if @bits_left > data_bits and is_half {
+    @jitter.unevenness = min(@jitter.unevenness, (interval / @cell - 0.5).abs())
   }
 
   if @first_half.take() is some(half) {
