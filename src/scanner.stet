@@ -5,7 +5,6 @@
 // smoothing of the one before and half as many samples. Together they cost twice what the first
 // does, and there's no lock to lose when the speed changes.
 
-import arrays
 import ./framer { Framer, Reading }
 import ./sighting { Sighting }
 import ./slicer { Slicer }
@@ -18,7 +17,7 @@ const lane_count = 8
 type Depth = Int where 0 <= it < lane_count
 
 type Lane {
-  waveform: Waveform,
+  waveform: Waveform = Waveform(1.0),
   previous: F64 = 0.0,
   slicer: Slicer = Slicer(),
   framer: Framer = Framer(),
@@ -33,7 +32,9 @@ pub type Scanner {
   claim @sighted_to <= @sample_count
 
 pub fn Scanner.new() -> Scanner {
-  Scanner { lanes: arrays.filled_by(depth => Lane { waveform: Waveform(F64(1 << depth)) }) }
+  var lanes = [Lane {}; lane_count]
+  for depth in 1..lane_count { lanes[depth].waveform = Waveform(F64(1 << depth)) }
+  Scanner { lanes }
 }
 
 // Sightings come in order, and never overlap.
