@@ -95,8 +95,9 @@ pub fn Word.new(sync_length: F64) -> Word {
   Word { cell: sync_length / F64(sync_bits), bits_left: word_bits }
 }
 
-// Reads the next interval, which is a number of samples.
-pub fn Word.add(edit self, interval: F64) -> Progress {
+// Reads the next interval, which is a number of samples. Each edge in each lane comes here at least
+// twice, so it's inline.
+pub inline fn Word.add(edit self, interval: F64) -> Progress {
   if interval <= min_half * @cell { return :broken }
 
   is_half = interval < max_half * @cell
