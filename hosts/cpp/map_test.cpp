@@ -131,6 +131,23 @@ static void test_a_long_dropout_is_bridged_only_if_it_fits() {
   }
 }
 
+// The frame after this dropout is read, but it's six samples short.
+static void test_a_dropout_that_ends_just_inside_a_frame() {
+  for (bool is_steady : {true, false}) {
+    name_case("just inside", is_steady);
+    Audio audio = play(Tape{pal, is_steady}.record(10, 0, 0, 0, 300), 48000);
+    silence(audio, 106560, 297607);
+    const Map map = map_of(audio);
+    const Segment segment = only_segment(map);
+    EXPECT(segment.start == 0 && segment.end == 576000 && is_named(segment, timecode_Standard_fps25));
+    EXPECT(segment.frames_read + segment.frames_missing == 300);
+    EXPECT(at(map, 192960) == "10:00:04:00 at 0.50, count 900100, estimated");
+
+    cut_out(audio, 200000, 200960);
+    EXPECT(map_of(audio).segments().size() == 2);
+  }
+}
+
 static void test_a_time_that_is_recorded_twice() {
   name_case("twice");
   const Map map = map_of(play(Tape{pal}.record(10, 0, 0, 0, 100).record(10, 0, 2, 0, 100), 48000));
@@ -239,6 +256,7 @@ int main() {
   test_a_dropout_over_skipped_numbers();
   test_a_dropout_over_midnight_in_reverse();
   test_a_long_dropout_is_bridged_only_if_it_fits();
+  test_a_dropout_that_ends_just_inside_a_frame();
   test_a_time_that_is_recorded_twice();
   test_a_clip_that_is_too_short_for_a_rate();
   test_silence_has_nothing();
