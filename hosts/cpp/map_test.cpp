@@ -148,6 +148,32 @@ static void test_a_dropout_that_ends_just_inside_a_frame() {
   }
 }
 
+// Each dropout begins and ends within a bit of a frame's edge, where it can change that frame's length.
+static void test_any_dropout_in_steady_play_is_bridged() {
+  const Format formats[] = {pulled_down_film, film, pal, thirty, drop_frame};
+  for (int seed = 0; seed < 300; seed++) {
+    name_case("steady dropout", seed);
+    std::mt19937 random(seed);
+    std::uniform_real_distribution<double> within_a_bit(-1.0 / 80, 1.0 / 80);
+    const Format &format = formats[seed % 5];
+    const int lost = 1 + random() % 248, count = 10 + lost + 10;
+    const Tape tape = Tape{format, random() % 2 == 0}.record(23, 59, 50 + random() % 10, 2, count);
+    Audio audio = play(tape, seed % 3 ? 48000 : 44100, random() % 2 ? 1 : -1);
+
+    const double length = audio.sample_rate / format.frames_per_second;
+    const size_t start = (10 + within_a_bit(random)) * length, end = (10 + lost + within_a_bit(random)) * length;
+    silence(audio, start, end);
+
+    const Map map = map_of(audio, 4096, format.numbers_per_second);
+    EXPECT(map.segments().size() == 1);
+    for (int frame = 0; frame < count; frame++) {
+      const size_t middle = (frame + 0.5) * length;
+      const std::optional<timecode::Instant> instant = map.time_at(middle);
+      EXPECT(instant && to_string(instant->time) == to_string(tape.times.at(audio.head[middle])));
+    }
+  }
+}
+
 static void test_a_time_that_is_recorded_twice() {
   name_case("twice");
   const Map map = map_of(play(Tape{pal}.record(10, 0, 0, 0, 100).record(10, 0, 2, 0, 100), 48000));
@@ -256,6 +282,7 @@ int main() {
   test_a_dropout_over_skipped_numbers();
   test_a_dropout_over_midnight_in_reverse();
   test_a_long_dropout_is_bridged_only_if_it_fits();
+  test_any_dropout_in_steady_play_is_bridged();
   test_a_dropout_that_ends_just_inside_a_frame();
   test_a_time_that_is_recorded_twice();
   test_a_clip_that_is_too_short_for_a_rate();
