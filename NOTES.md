@@ -42,7 +42,7 @@ None.
 ### The map
 - The map treats a given rate like a learned one, so a segment can have frames of both kinds. It's marked as given only if all of its read frames are.
 - Each reported frame is in just one segment. A segment goes on until a jump, a turn, or a gap that isn't bridged. It runs from the start of its first frame in the audio to the end of its last, so an opening or closing gap is no part of it.
-- A gap is bridged if the frames on either side have the same direction and known rate with no jump between them, 1 to 250 frames are missing between their times, and that many would fill the gap to within a quarter of a frame, inclusive, at the length of each of those two frames. So even a gap of one sample ends a segment if no frame is missing.
+- A gap is bridged if the frames on either side have the same direction and known rate with no jump between them, 1 to 250 frames are missing between their times, and that many would fill the gap to within a quarter of a frame, inclusive, at a length from each side. On either side, that's the length of the nearest frame or of the next one out. So even a gap of one sample ends a segment if no frame is missing.
 - A segment's mean frames per second is the count of its read frames over their total duration.
 - A segment is named for the standard that's numbered as it is, and whose pace is within 0.03% of its mean. That's 0.03% of the pace, inclusive, and the paces of 23.976 and 29.97 are 24000/1001 and 30000/1001. There's no name without a rate, or with under 24 frames read.
 - The missing frames of a bridged gap share it evenly. Each boundary is rounded down to a sample, in reverse play too.

@@ -107,6 +107,8 @@ export fn MappingReader.feed(edit self, samples: [F32]) -> List<Event> {
   claim terminates
 
   events = @reader.feed(samples)
+  spec timeline = @reader.tracker.timeline
+  proof breaks_no_rule(timeline.history, @reader.project_rate, timeline.reported_to())
   @mapper.add(events)
   events
 }

@@ -30,7 +30,7 @@ pub fn model_of(events: [Event], sample_rate: Int, sample_count: Size) -> Model 
       after = frame_at(events, i + 1)
       if i == 0 and after is some(first) { model.mark_before(first) }
       if i == events.size - 1 and before is some(last) { model.mark_after(last) }
-      if before is some(a) and after is some(b) and bridged_by(a, b) is some(count) {
+      if before is some(a) and after is some(b) and bridged_by(events, i) is some(count) {
         model.mark_between(a, b, count)
         missing += count
         continue
@@ -52,16 +52,19 @@ fn frame_at(events: [Event], i: Int) -> Frame? {
   if events.get(i) is some(:frame(frame)) { frame } else { none }
 }
 
-fn bridged_by(a: Frame, b: Frame) -> Int? {
+fn bridged_by(events: [Event], gap_index: Int) -> Int? {
+  (a, b) = (try frame_at(events, gap_index - 1), try frame_at(events, gap_index + 1))
   if a.direction != b.direction or a.rate != b.rate { return none }
 
   rate = try a.rate
   var time = next_played(a.time, rate, a.direction)
   for missing in 1..=250 {
     time = next_played(time, rate, a.direction)
-    fills = [a.end - a.start, b.end - b.start].all(length => {
+    fills = [-1, 1].all(side => [1, 2].any(steps_out => {
+      like = frame_at(events, gap_index + side * steps_out) else never
+      length = like.end - like.start
       F64((missing * length - (b.start - a.end)).abs()) <= F64(length) / 4.0
-    })
+    }))
 
     if time == b.time and fills { return missing }
   }

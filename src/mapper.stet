@@ -2,7 +2,9 @@
 
 import ./map_rules { are_honest, end_of_all }
 import ./recording_map { RecordingMap }
-import ./rules { covers, end_of, frame_before, keeps_gaps_whole, names_both_sides, start_of }
+import ./rules {
+  covers, end_of, frame_before, keeps_gaps_whole, names_both_sides, start_of, vouches_for_frames,
+}
 import ./segment { OpenSegment, Segment, missing_between }
 import ./span { Span, lie_in_order, span_of, spans_after, spans_before, spans_between }
 import ./timeline { Event, Frame, SampleRate }
@@ -32,9 +34,13 @@ spec fn mapped_to(events: [Event]) -> Int {
   if events.last() is some(:gap(gap)) { gap.start } else { end_of_all(events) }
 }
 
-// This is all that the mapper relies on, of the rules that events keep.
+// This is all that the mapper relies on, of the rules that events keep. Frames come three at a time
+// after a gap, so the one that's next out from it is never left for a later call.
 spec fn is_well_formed(events: [Event]) -> Bool {
-  covers(events, 0, end_of_all(events)) and keeps_gaps_whole(events) and names_both_sides(events)
+  covers(events, 0, end_of_all(events))
+    and keeps_gaps_whole(events)
+    and names_both_sides(events)
+    and vouches_for_frames(events)
 }
 
 spec fn may_come_next(events: [Event], next: Event) -> Bool {
@@ -55,16 +61,17 @@ pub fn Mapper.add(edit self, events: [Event]) {
   for index, event in events {
     invariant identical(@history, old @history + events[..index])
 
-    @add_event(event)
+    next_frame = if events.get(index + 1) is some(:frame(frame)) { some(frame) } else { none }
+    @add_event(event, next_frame)
   }
 }
 
-fn Mapper.add_event(edit self, event: Event) {
+fn Mapper.add_event(edit self, event: Event, next_frame: Frame?) {
   proved require may_come_next(@history, event)
   claim identical(@history, old @history + [event])
 
   match event {
-    :frame(frame) => return @add_frame(frame)
+    :frame(frame) => return @add_frame(frame, next_frame)
     :gap(_) => {}  // What a gap holds depends on the frame after it.
     :jump(_) => @close_segment()
   }
@@ -72,11 +79,12 @@ fn Mapper.add_event(edit self, event: Event) {
   @history = proof_only(@history + [event])
 }
 
-fn Mapper.add_frame(edit self, frame: Frame) {
+fn Mapper.add_frame(edit self, frame: Frame, next_frame: Frame?) {
   proved require frame.start == end_of_all(@history)
   claim identical(@history, old @history + [Event.frame(frame)])
 
-  if edit @open is some(open) and missing_between(open.last, frame) is some(missing) {
+  if edit @open is some(open)
+      and missing_between(open.next_to_last, open.last, frame, next_frame) is some(missing) {
     @spans.append(spans_between(open.last, missing, frame.start))
     open.add(frame, missing)
   } else {

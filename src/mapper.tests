@@ -91,6 +91,23 @@ test "they have to fill it at the lengths on both sides" {
   expect counts(map_of(with_gap(10, each(1013, 1026), lengths, way))) == [(40, 0), (40, 0)]
 }
 
+test "on each side, they may fill it at the length of the nearest frame or the next one out" {
+  // Ten frames fill this gap at 100 samples each, and not at 96. These lengths go outward.
+  sides = [([96, 100, 96], true), ([100, 96, 96], true), ([96, 96, 100], false)]
+  ((before, fits_before), (after, fits_after)) = (each(sides), each(sides))
+  lengths = List.filled(37, 100) + before.reversed() + after + List.filled(37, 100)
+
+  var sightings = with_gap(10, 1000, (100, 100), each(Direction.all)), start = 0
+  for i, edit sighting in sightings {
+    if i == 40 { start += 1000 }
+    sighting = Sighting { ..sighting, start, end: start + lengths[i] }
+    start = sighting.end
+  }
+
+  expect counts(map_of(sightings))
+    == if fits_before and fits_after { [(80, 10)] } else { [(40, 0), (40, 0)] }
+}
+
 test "the mean is over the frames that were read" {
   segment = map_of(with_gap(10, 1025, (100, 100), :forward)).segments()[0]
   expect segment.frames_per_second == 25.0 and segment.standard == :fps25

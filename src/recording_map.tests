@@ -22,9 +22,12 @@ fn random_play(edit rng: random.Rng) -> List<Sighting> {
 
     if rng.below(5) == 0 { way = opposite(way) }
     if rng.below(6) == 0 { length = 8 + rng.below(5) }
-    for _ in 0..rng.below(70) {
-      sightings.push(Sighting { time, direction: way, start, end: start + length })
-      (time, start) = (next_played(time, rate, way), start + length)
+    count = rng.below(70)
+    for i in 0..count {
+      // The three frames nearest to a break may each be a sample short.
+      end = start + length - Int((i < 3 or i >= count - 3) and rng.below(4) == 0)
+      sightings.push(Sighting { time, direction: way, start, end })
+      (time, start) = (next_played(time, rate, way), end)
     }
 
     missing = [0, 1, 2, rng.below(30), 249 + rng.below(3)][rng.below(5)]
@@ -41,14 +44,20 @@ test "the map agrees with a plain model" (seed: Int) {
   sample_count = (sightings.last()?.end else 0) + [0, rng.below(400)][rng.below(2)]
   sample_rate = [240, 250, 300][rng.below(3)]
 
-  var tracker = Tracker(sample_rate), events = List<Event>()
-  for sighting in sightings { events.append(tracker.add(sighting)) }
-  events.append(tracker.finish(sample_count))
-  project_rate: ProjectRate = [24, 25, 30][rng.below(3)]
-  if each(false, true) { events = with_project_rate(events, project_rate) }
+  given: ProjectRate = [24, 25, 30][rng.below(3)]
+  project_rate = if each(false, true) { some(given) } else { none }
+
+  // Each block of audio completes some sightings, and the mapper gets the events that they settle.
+  var tracker = Tracker(sample_rate), batches = List<List<Event>>()
+  for block in sightings.chunks(1 + rng.below(50)) {
+    batches.push(with_project_rate(block.flat_map(sighting => tracker.add(sighting)), project_rate))
+  }
+
+  batches.push(with_project_rate(tracker.finish(sample_count), project_rate))
+  events = batches.flat_map(batch => batch)
 
   var mapper = Mapper(sample_rate)
-  for batch in events.chunks(1 + rng.below(50)) { mapper.add(batch) }
+  for batch in batches { mapper.add(batch) }
   map = mapper.finish(sample_count)
 
   model = model_of(events, sample_rate, sample_count)

@@ -31,9 +31,9 @@ pub const max_missing = 250
 
 pub type Missing = Int where 0 <= it <= max_missing
 
-// Takes two frames with no jump between them. Returns how many are missing there, or none if the
-// second begins a new segment.
-pub fn missing_between(before: Frame, after: Frame) -> Missing? {
+// Takes two frames with no jump between them, and the next one out on each side. Returns how many
+// are missing between the two, or none if the second begins a new segment.
+pub fn missing_between(earlier: Frame?, before: Frame, after: Frame, later: Frame?) -> Missing? {
   proved require before.end <= after.start
   claim if result is some(missing) {
     before.direction == after.direction
@@ -50,8 +50,13 @@ pub fn missing_between(before: Frame, after: Frame) -> Missing? {
   moved = after.time.position(rate) - before.time.position(rate)
   played = if before.direction is :forward { moved } else { -moved }
   missing = try Missing.of((played - 1).floor_mod(rate.frames_per_day))
-  is_bridged = missing > 0 and fills(gap, missing, before) and fills(gap, missing, after)
-  if is_bridged { missing } else { none }
+  fits = fits_side(gap, missing, before, earlier) and fits_side(gap, missing, after, later)
+  if missing > 0 and fits { missing } else { none }
+}
+
+// A dropout can clip the frame beside it, so the next one out may give the length instead.
+fn fits_side(gap: Int, missing: Missing, nearest: Frame, next_out: Frame?) -> Bool {
+  fills(gap, missing, nearest) or (next_out is some(frame) and fills(gap, missing, frame))
 }
 
 // Returns whether this many frames like this one would fill the gap, to within a quarter of one.
@@ -63,6 +68,7 @@ fn fills(gap: Int, missing: Missing, like: Frame) -> Bool {
 // A segment that later frames may still join.
 pub type OpenSegment {
   first: Frame,
+  pub readonly next_to_last: Frame? = none,
   pub readonly last: Frame,
   is_rate_given: Bool,
   frames_read: Size = 1,
@@ -85,7 +91,7 @@ pub fn OpenSegment.new(frame: Frame) -> OpenSegment {
 pub fn OpenSegment.add(edit self, frame: Frame, missing: Missing) {
   proved require @last.end + missing <= frame.start
 
-  @last = frame
+  @next_to_last = replace(edit @last, frame)
   @is_rate_given = @is_rate_given and frame.is_rate_given
   @frames_read += 1
   @frames_missing += missing
