@@ -5,7 +5,7 @@ import ./counting { Rate }
 import ./rules {
   gives_no_rate, keeps_the_rules, covers, is_pair, vouches_for_frames, confirms_jumps,
   marks_just_the_jumps, keeps_gaps_whole, names_both_sides, judges_every_break, has_possible_rates,
-  rules_out, are_joined, is_bare_pair, splits_a_stretch,
+  frame_before, learned_rate, rules_out, are_joined, is_bare_pair, splits_a_stretch,
 }
 import ./timeline { Event, Frame }
 
@@ -131,5 +131,13 @@ pub proof fn breaks_no_rule(events: [Event], project_rate: ProjectRate?, sample_
   prove marks_just_the_jumps(reported)
   prove keeps_gaps_whole(reported)
   prove names_both_sides(reported)
+  prove every i in 0..events.size {
+    if frame_before(reported, i) is some(a) {
+      frame_before(events, i) is some(b)
+        and a.sighting() == b.sighting()
+        and learned_rate(a) == learned_rate(b)
+    }
+  }
+
   prove judges_every_break(reported)
 }

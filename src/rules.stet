@@ -75,7 +75,7 @@ pub spec fn counts_in_order(run: [Sighting], rate: Rate?) -> Bool {
 }
 
 // A rate that the project gave may be wrong, so it has no say in these rules.
-spec fn learned_rate(frame: Frame) -> Rate? {
+pub spec fn learned_rate(frame: Frame) -> Rate? {
   if frame.is_rate_given { none } else { frame.rate }
 }
 
