@@ -51,7 +51,7 @@ dist/example
 10:01:00;02 at 3203
 10:01:00;03 at 4805
 ```
-dist/c/timecode.h describes every field, and hosts/cpp/timecode_reader.hpp is the only other file that your tool needs. hosts/cpp/demo.cpp is a fuller caller, with noise, drift, a dropout, an edit and reverse play, and demo.txt beside it is what it prints. `test/hosts.sh` builds and runs the demo and the C++ tests.
+dist/c/timecode.h describes every field, and hosts/cpp/timecode_reader.hpp is the only other file that your tool needs. hosts/cpp/demo.cpp is a fuller caller, with noise, drift, a dropout, an edit and reverse play, and demo.txt beside it is what it prints. The scripts in test/ build and run the demo and the C++ tests.
 
 ## A map of the recording
 To ask for a map, use a `MappingReader` in place of a `Reader`. It returns the same events, and its `finish` returns the map too. This gets a clip's starting time, and builds as the example above does.

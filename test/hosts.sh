@@ -1,5 +1,5 @@
 #!/bin/sh
-# Builds the library, and runs the C++ programs against it. It runs in the package's folder.
+# Builds the library, and runs the demo and the reader's tests against it. It runs in the package's folder.
 set -eu
 
 stet build --lib c timecode.stet -o dist/c
@@ -13,9 +13,6 @@ diff hosts/cpp/demo.txt dist/demo.txt
 
 compile reader_test
 dist/reader_test
-
-compile map_test
-dist/map_test
 
 compile project_rate_test
 dist/project_rate_test
