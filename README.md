@@ -165,21 +165,30 @@ The rules are in src/rules.stet and src/map_rules.stet. The claims on `feed` and
 ## What's only tested
 Those proofs don't show that a time is right, or that anything is found in the audio. A reader that called everything one gap would meet most of them. The reading of times, places, direction, rate and speed is tested, as is that good frames are reported, and with them the jumps that they confirm. All of the test audio is generated, and none came from a real recorder.
 - Clean audio at 16 to 192 kHz gives every frame, to within a sample (two above 48 kHz).
+- A generator that puts its edges on its own samples, at 16 to 96 kHz, loses no frame but perhaps the first and the last, when it's recorded at 44.1 to 192 kHz.
 - At 48 kHz, 25 fps play from 0.02 to 5 times normal speed gives every frame. Its place is only tested to within one bit of the 80.
 - At 48 kHz and normal speed, no frame is lost to white noise 8 dB below the signal, hum as strong as it, a dull or sagging recording, an offset of half its level, or inverted polarity. Lower sample rates bear less, and at 16 kHz that hum makes the whole recording a gap.
 - Slower play and higher sample rates bear more noise. At 192 kHz, noise can be as strong as the signal, or 14 dB stronger at a twentieth of normal speed, where an occasional frame is lost.
 - A dropout in drifting play is no jump, and a jump either way is found across a minute of silence.
 - Hundreds of randomly damaged recordings give no wrong time and no false jump. In hundreds more that hold a real jump, it's reported once, between the right frames, except where NOTES.md lets a small one hide.
 - 30,000 recordings with the same short dropout, click or buzz in every frame give no wrong time.
+- 15,000 clips with their bass cut give no wrong time and no jump, and nor do 15,000 with a quieter timecode mixed in.
 - Two takes at different rates, with a stop between them, each get their own rate.
 - One misread frame is never reported and is never a jump, wherever it lies in a stretch. In generated mixes of dropouts, misread frames and edits, no frame is lost that has two good ones on each side.
 - No more than 62 frames are held back, so a `Reader`'s memory doesn't grow with the recording.
-- `slow/day.sh` reads 13 hours at 48 kHz, which takes the library about a minute on one core.
+- `slow/day.sh` reads 13 hours at 48 kHz, which takes the library about a minute and a half on one core.
 
 The map's proofs don't show that anything is estimated, or that an estimate is right. These are tested:
 - The segments, their names, whether their rates were given, which gaps are bridged, the estimated times and places, and each fraction and count agree with a slow model of the rules, on generated mixes of dropouts, edits, turns and changes of speed. Each is tried with no project rate, and with one that may be wrong.
 - In 200 randomly damaged recordings of steady play, each time that's read or estimated is the true one, at the middle of its frame. That's so with no project rate, and with the right one.
+- With the right project rate, each of 300 dropouts in steady play is bridged with the true times. They lose up to 248 frames, and begin and end near a frame's edge.
 - With the right project rate, a clean half-second clip gets its true starting time, whichever frame of a second it begins at.
 - `slow/map_day.sh` maps 13 hours with 4,680 segments. Then 100,000 of either lookup take about 0.2 seconds. If every segment has the same times, so that each answer has 4,680 places, finding them takes about 3 seconds.
 
-A timecode word has no checksum. So damage that changes three frames in a row in just the same way, and leaves their edges on time, still gives a wrong time. Loud mains buzz can do that, though rarely. NOTES.md has the figures.
+## Limits
+A timecode word has no checksum. So damage that changes three frames in a row in just the same way, and leaves their edges on time, still gives a wrong time.
+- **Loud mains buzz can do that,** though rarely. NOTES.md has the figures.
+- **So can a second timecode on the same channel.** In trials, 3 of 300,000 five-frame clips gave a wrong time or a false jump. In each, the second timecode was at over three quarters of the first's level, and nearly in step with it.
+- **A filter might,** though none did in 300,000 five-frame clips with their bass cut.
+
+Most of those clips were aimed at the levels and cuts where words are misread. Such audio is often one long gap: about three in four of the mixed clips gave no frame, and half of the filtered ones. `test/forgery.sh 300000` repeats the trials, and fails on those three.
