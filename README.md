@@ -192,3 +192,10 @@ A timecode word has no checksum. So damage that changes three frames in a row in
 - **A filter might,** though none did in 300,000 five-frame clips with their bass cut.
 
 Most of those clips were aimed at the levels and cuts where words are misread. Such audio is often one long gap: about three in four of the mixed clips gave no frame, and half of the filtered ones. `test/forgery.sh 300000` repeats the trials, and fails on those three.
+
+The reader also goes by what the timecode says, even where you know better:
+- **The end of just one second outweighs the project's rate.** So an early jump, as from frame 23 to the next second at 25 fps, can pass for a lower rate, and be missed or reported late.
+- **The project's rate doesn't judge whether a gap is a jump.** If neither side has learned a rate, a jump is missed where the times would fit at another one.
+- **An opening or closing gap is estimated whatever it hides.** That may be held timecode, as a paused deck sends, or a jump with three frames beyond it of which one is in doubt.
+- **Timecode is read however faint it is.** So crosstalk in a silence can give a clip's starting time.
+- **The drop-frame flag always sets the rate.** So a stray one at 25 fps gives a jump every second.
