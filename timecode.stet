@@ -43,8 +43,11 @@ export fn Reader.feed(edit self, samples: [F32]) -> List<Event> {
   spec earlier = @tracker.timeline.history
   var events = List<Event>()
   for index, sample in samples {
+    // The state depends on the samples alone, so how they're split into blocks can't matter.
     invariant identical(self, after(old self, samples[..index]))
     invariant identical(@tracker.timeline.history, earlier + events)
+
+    // No stretch began in an earlier call, so these events are enough to judge each one.
     invariant not splits_a_stretch(earlier, events)
 
     if @add(sample) is some(settled) { events.append(settled) }

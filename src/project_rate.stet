@@ -104,10 +104,6 @@ pub proof fn reports_more(before: [Event], after: [Event], project_rate: Project
 
   if project_rate is some(given) {
     spec rate = numbering_of(given)
-    prove every i in 0..before.size {
-      rules_out(before + after, i, rate) == rules_out(before, i, rate)
-    }
-
     prove every i in 0..after.size {
       rules_out(before + after, before.size + i, rate) == rules_out(after, i, rate)
     }

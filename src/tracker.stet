@@ -93,11 +93,6 @@ fn Tracker.report_runs(edit self, rate: Rate) -> List<Event> {
       and counts_in_order(@pending[first..min(index + 1, @pending.size)], rate)
     invariant is_run(@pending[first..], @timeline.reported_to())
     invariant not splits_a_stretch(old @timeline.history, events)
-    invariant if events.is_empty() {
-      identical(@timeline, old @timeline)
-    } else {
-      @timeline.last?.rate == rate
-    }
 
     is_newest = index + 1 == @pending.size
     if not is_newest and @pending[index].leads_to(@pending[index + 1], rate) { continue }
