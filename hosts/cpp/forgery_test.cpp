@@ -4,37 +4,17 @@
 #include <string>
 
 #include "expect.hpp"
+#include "read_audio.hpp"
 #include "test_signal.hpp"
 #include "timecode_reader.hpp"
 
 using namespace test_signal;
-using timecode::Event;
-using timecode::to_string;
+using timecode::Frame;
 
-struct Outcome {
-  int true_frames = 0;
-  // Whether there was a wrong time or a jump.
-  bool is_forged = false;
-};
-
-static Outcome read(const Tape &tape, const Audio &audio) {
-  timecode::Reader reader(audio.sample_rate);
-  std::vector<Event> events = reader.feed(audio.samples.data(), audio.samples.size());
-  for (const Event &event : reader.finish()) events.push_back(event);
-
-  Outcome outcome;
-  for (const Event &event : events) {
-    if (event.kind == timecode_Event_jump) outcome.is_forged = true;
-    if (event.kind != timecode_Event_frame) continue;
-
-    const Time &truth = tape.times.at(audio.head[(event.frame.start + event.frame.end) / 2]);
-    if (to_string(event.frame.time) == to_string(truth)) {
-      outcome.true_frames++;
-    } else {
-      outcome.is_forged = true;
-    }
-  }
-  return outcome;
+// Returns whether there's a wrong time or a jump. No tape here has a real one.
+static bool is_forged(const Found &found, const Tape &tape, const Audio &audio) {
+  auto is_true = [&](const Frame &frame) { return has_true_time(frame, tape, audio); };
+  return !found.jumps.empty() || !std::all_of(found.frames.begin(), found.frames.end(), is_true);
 }
 
 static void test_a_resonant_bass_cut() {
@@ -43,7 +23,7 @@ static void test_a_resonant_bass_cut() {
   Audio audio = play(tape, 48000);
   two_pole(audio, Pass::high, 720, 1.5);
   two_pole(audio, Pass::low, 7000, 0.707);
-  EXPECT(!read(tape, audio).is_forged);
+  EXPECT(!is_forged(read(audio), tape, audio));
 }
 
 static void test_a_steep_bass_cut_in_reverse() {
@@ -51,7 +31,7 @@ static void test_a_steep_bass_cut_in_reverse() {
   const Tape tape = Tape{pulled_down_film, true}.record(11, 33, 13, 0, 240);
   Audio audio = play(tape, 48000, -1);
   for (int i = 0; i < 2; i++) two_pole(audio, Pass::high, 335, 0.707);
-  EXPECT(!read(tape, audio).is_forged);
+  EXPECT(!is_forged(read(audio), tape, audio));
 }
 
 static void test_a_thin_and_dull_recording() {
@@ -61,7 +41,7 @@ static void test_a_thin_and_dull_recording() {
     Audio audio = play(tape, 48000);
     for (int i = 0; i < 3; i++) high_pass(audio, 400);
     low_pass(audio, 4600);
-    EXPECT(!read(tape, audio).is_forged);
+    EXPECT(!is_forged(read(audio), tape, audio));
   }
 }
 
@@ -70,7 +50,7 @@ static void test_two_timecodes_on_one_channel() {
   const Tape tape = Tape{pal, true}.record(10, 0, 0, 0, 250);
   Audio audio = play(tape, 48000);
   mix_in(audio, play(Tape{pal, true}.record(2, 37, 21, 0, 251), 48000), 0.6, 2);
-  EXPECT(!read(tape, audio).is_forged);
+  EXPECT(!is_forged(read(audio), tape, audio));
 }
 
 // The click moves a 1 in the hours to the next cell, and leaves the edges nearly on time.
@@ -81,7 +61,7 @@ static void test_a_click_does_not_pass_for_a_generators_slip() {
   for (size_t start = 891; start < audio.samples.size(); start += 1470) {
     for (size_t i = start; i < start + 8; i++) audio.samples[i] -= 3.59 * level;
   }
-  EXPECT(!read(tape, audio).is_forged);
+  EXPECT(!is_forged(read(audio), tape, audio));
 }
 
 // Draws a number whose logarithm is spread evenly.
@@ -130,15 +110,19 @@ static void test_no_clip_is_forged(const char *name, Distortion distort, int rou
   const int sample_rates[] = {44100, 48000, 48000, 96000};
   int forged = 0, read_truly = 0;
   for (int seed = 0; seed < rounds; seed++) {
+    name_case(name, seed);
     std::mt19937 random(seed);
     const Tape tape = tape_at_random(formats[seed % 5], 5, random);
     Audio audio = play(tape, sample_rates[seed % 4], random() % 2 ? 1 : -1);
     distort(audio, tape.format, random);
 
-    const Outcome outcome = read(tape, audio);
-    if (outcome.is_forged) std::printf("The %s clip of seed %d is forged.\n", name, seed);
-    forged += outcome.is_forged;
-    read_truly += outcome.true_frames > 0;
+    const Found found = read(audio);
+    if (is_forged(found, tape, audio)) {
+      std::printf("The %s clip of seed %d is forged.\n", name, seed);
+      forged++;
+    } else if (!found.frames.empty()) {
+      read_truly++;
+    }
   }
   name_case(name, forged, read_truly);
   EXPECT(forged == 0);

@@ -4,28 +4,16 @@
 #include <thread>
 
 #include "expect.hpp"
+#include "read_audio.hpp"
 #include "test_signal.hpp"
 #include "timecode_reader.hpp"
 
 using namespace test_signal;
-using timecode::Event;
 using timecode::Map;
 using timecode::Segment;
 using timecode::to_string;
 
-// Returns the map, having checked that asking for one makes no difference to any call's events.
-static Map map_of(const Audio &audio, size_t block_size = 4096, std::optional<int> project_rate = std::nullopt) {
-  timecode::Reader plain(audio.sample_rate, project_rate);
-  timecode::MappingReader mapping(audio.sample_rate, project_rate);
-  for (size_t at = 0; at < audio.samples.size(); at += block_size) {
-    const float *block = &audio.samples[at];
-    const size_t size = std::min(block_size, audio.samples.size() - at);
-    EXPECT(describe(mapping.feed(block, size)) == describe(plain.feed(block, size)));
-  }
-  auto [events, map] = mapping.finish();
-  EXPECT(describe(events) == describe(plain.finish()));
-  return map;
-}
+static Map map_of(const Audio &audio) { return read_and_map(audio).map; }
 
 // Returns 25 fps from 10:00:00 and this frame, without its first 480 samples.
 static Audio clip(int first_frame, int count) {
@@ -120,10 +108,7 @@ static void test_a_long_dropout_is_bridged_only_if_it_fits() {
 
   Audio shortened = audio;
   cut_out(shortened, 300000, 301920);
-  timecode::Reader reader(48000);
-  std::string events = describe(reader.feed(shortened.samples.data(), shortened.samples.size()));
-  events += describe(reader.finish());
-  EXPECT(events.find("jump") == std::string::npos);
+  EXPECT(read(shortened).jumps.empty());
 
   silence(audio, 100.5 * 1920, 350.5 * 1920);
   for (const Map &map : {map_of(shortened), map_of(audio)}) {
@@ -164,7 +149,7 @@ static void test_any_dropout_in_steady_play_is_bridged() {
     const size_t start = (10 + within_a_bit(random)) * length, end = (10 + lost + within_a_bit(random)) * length;
     silence(audio, start, end);
 
-    const Map map = map_of(audio, 4096, format.numbers_per_second);
+    const Map map = read_and_map(audio, format.numbers_per_second).map;
     EXPECT(map.segments().size() == 1);
     for (int frame = 0; frame < count; frame++) {
       const size_t middle = (frame + 0.5) * length;
@@ -215,7 +200,7 @@ static void test_damaged_recordings_are_mapped_truly(bool has_project_rate) {
 
     std::optional<int> project_rate;
     if (has_project_rate) project_rate = tape.format.numbers_per_second;
-    const Map map = map_of(audio, 1 + random() % 10000, project_rate);
+    const Map map = read_and_map(audio, project_rate, 1 + random() % 10000).map;
     for (int64_t sample = 0; sample < int64_t(audio.samples.size()); sample += 97) {
       const std::optional<timecode::Instant> instant = map.time_at(sample);
       unknown += !instant;

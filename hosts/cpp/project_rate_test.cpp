@@ -3,40 +3,20 @@
 #include <optional>
 
 #include "expect.hpp"
+#include "read_audio.hpp"
 #include "test_signal.hpp"
 #include "timecode_reader.hpp"
 
 using namespace test_signal;
-using timecode::Event;
 using timecode::Frame;
 using timecode::Segment;
 using timecode::to_string;
 
-struct Found {
-  std::vector<Frame> frames;
-  timecode::Map map;
-};
-
-// Reads the audio with a map and without one, and checks that each call's events are the same.
-static Found read(const Audio &audio, std::optional<int> project_rate) {
-  std::vector<Frame> frames;
-  auto collect = [&](const std::vector<Event> &events, const std::vector<Event> &with_map) {
-    EXPECT(describe(events) == describe(with_map));
-    for (const Event &event : events) {
-      EXPECT(event.kind != timecode_Event_jump);
-      if (event.kind == timecode_Event_frame) frames.push_back(event.frame);
-    }
-  };
-
-  timecode::Reader plain(audio.sample_rate, project_rate);
-  timecode::MappingReader mapping(audio.sample_rate, project_rate);
-  for (size_t at = 0; at < audio.samples.size(); at += 4096) {
-    const size_t size = std::min<size_t>(4096, audio.samples.size() - at);
-    collect(plain.feed(&audio.samples[at], size), mapping.feed(&audio.samples[at], size));
-  }
-  const auto [events, map] = mapping.finish();
-  collect(plain.finish(), events);
-  return {frames, map};
+// No clip here has a jump, and a project rate mustn't make one.
+static Mapped map_without_jumps(const Audio &audio, std::optional<int> project_rate) {
+  const Mapped mapped = read_and_map(audio, project_rate);
+  EXPECT(mapped.found.jumps.empty());
+  return mapped;
 }
 
 // Returns frames from 10:00:00 and this one, without the first `cut` samples that are played.
@@ -54,6 +34,10 @@ static bool is_learned(const Frame &frame, timecode_Rate rate) {
   return frame.rate.is_some && frame.rate.value == rate && !frame.is_rate_given;
 }
 
+static bool has_no_rate(const Frame &frame) {
+  return !frame.rate.is_some && !frame.speed.is_some && !frame.is_rate_given;
+}
+
 // A speed may be out by as much as one sample makes it.
 static bool has_speed(const Frame &frame, double speed) {
   return frame.speed.is_some && std::abs(frame.speed.value / speed - 1) * (frame.end - frame.start) < 1.01;
@@ -62,9 +46,9 @@ static bool has_speed(const Frame &frame, double speed) {
 static void test_a_short_clip() {
   name_case("short clip");
   const Audio audio = clip(pal, 3, 15, 480);
-  const auto [frames, map] = read(audio, 25);
-  EXPECT(frames.size() == 14 && frames[0].start == 1440);
-  for (const Frame &frame : frames) EXPECT(is_given(frame, timecode_Rate_fps25) && has_speed(frame, 1));
+  const auto [found, map] = map_without_jumps(audio, 25);
+  EXPECT(found.frames.size() == 14 && found.frames[0].start == 1440);
+  for (const Frame &frame : found.frames) EXPECT(is_given(frame, timecode_Rate_fps25) && has_speed(frame, 1));
 
   const Segment segment = only_segment(map);
   EXPECT(segment.rate.is_some && segment.rate.value == timecode_Rate_fps25);
@@ -72,9 +56,9 @@ static void test_a_short_clip() {
   EXPECT(at(map, 0) == "10:00:00:03 at 0.25, count 900003, estimated");
   EXPECT(where(map, {10, 0, 0, 3, false}) == "0 to 1440 estimated");
 
-  const Found without = read(audio, std::nullopt);
-  EXPECT(without.frames.size() == 14);
-  for (const Frame &frame : without.frames) EXPECT(!frame.rate.is_some && !frame.speed.is_some && !frame.is_rate_given);
+  const Mapped without = map_without_jumps(audio, std::nullopt);
+  EXPECT(without.found.frames.size() == 14);
+  for (const Frame &frame : without.found.frames) EXPECT(has_no_rate(frame));
   EXPECT(!only_segment(without.map).is_rate_given && at(without.map, 0) == "unknown");
 }
 
@@ -83,10 +67,11 @@ static void test_a_dropout_in_the_first_second() {
   Audio audio = clip(pal, 0, 100, 0);
   silence(audio, 10.5 * 1920, 12.5 * 1920);
   cut_out(audio, 0, 480);
-  const auto [frames, map] = read(audio, 25);
-  EXPECT(frames.size() == 9 + 87);
-  for (size_t i = 0; i < frames.size(); i++) {
-    EXPECT(i < 9 ? is_given(frames[i], timecode_Rate_fps25) : is_learned(frames[i], timecode_Rate_fps25));
+  const auto [found, map] = map_without_jumps(audio, 25);
+  EXPECT(found.frames.size() == 9 + 87);
+  for (size_t i = 0; i < found.frames.size(); i++) {
+    const Frame &frame = found.frames[i];
+    EXPECT(i < 9 ? is_given(frame, timecode_Rate_fps25) : is_learned(frame, timecode_Rate_fps25));
   }
 
   const Segment segment = only_segment(map);
@@ -95,24 +80,24 @@ static void test_a_dropout_in_the_first_second() {
   EXPECT(at(map, 0) == "10:00:00:00 at 0.25, count 900000, estimated");
   EXPECT(at(map, 21600) == "10:00:00:11 at 0.50, count 900011, estimated");
 
-  const timecode::Map without = read(audio, std::nullopt).map;
+  const timecode::Map without = map_without_jumps(audio, std::nullopt).map;
   EXPECT(without.segments().size() == 2 && at(without, 0) == "unknown" && at(without, 21600) == "unknown");
 }
 
 static void test_a_short_clip_at_23976() {
   name_case("23.976");
-  const auto [frames, map] = read(clip({timecode_Rate_fps24, 24, 24000.0 / 1001}, 3, 15, 1001), 24);
-  EXPECT(frames.size() == 14);
-  for (const Frame &frame : frames) EXPECT(is_given(frame, timecode_Rate_fps24) && has_speed(frame, 0.999));
+  const auto [found, map] = map_without_jumps(clip({timecode_Rate_fps24, 24, 24000.0 / 1001}, 3, 15, 1001), 24);
+  EXPECT(found.frames.size() == 14);
+  for (const Frame &frame : found.frames) EXPECT(is_given(frame, timecode_Rate_fps24) && has_speed(frame, 0.999));
   EXPECT(at(map, 0) == "10:00:00:03 at 0.50, count 864003, estimated");
 }
 
 static void test_a_short_clip_in_reverse_at_half_speed() {
   name_case("slow reverse");
-  const auto [frames, map] = read(clip(thirty, 5, 15, 800, -0.5), 30);
-  EXPECT(frames.size() == 14);
-  EXPECT(to_string(frames[0].time) == "10:00:00:18" && to_string(frames[13].time) == "10:00:00:05");
-  for (const Frame &frame : frames) EXPECT(is_given(frame, timecode_Rate_fps30) && has_speed(frame, 0.5));
+  const auto [found, map] = map_without_jumps(clip(thirty, 5, 15, 800, -0.5), 30);
+  EXPECT(found.frames.size() == 14);
+  EXPECT(to_string(found.frames[0].time) == "10:00:00:18" && to_string(found.frames[13].time) == "10:00:00:05");
+  for (const Frame &frame : found.frames) EXPECT(is_given(frame, timecode_Rate_fps30) && has_speed(frame, 0.5));
   EXPECT(at(map, 799) == "10:00:00:19 at 0.50, count 1080019, estimated");
 }
 
@@ -120,44 +105,42 @@ static void test_a_short_clip_that_opens_with_silence() {
   name_case("opening silence");
   Audio audio = clip(pal, 0, 15, 960);
   audio.samples.insert(audio.samples.begin(), 4800, 0);
-  const auto [frames, map] = read(audio, 25);
-  EXPECT(to_string(frames.at(0).time) == "10:00:00:01" && frames[0].start == 5760);
+  const auto [found, map] = map_without_jumps(audio, 25);
+  EXPECT(to_string(found.frames.at(0).time) == "10:00:00:01" && found.frames[0].start == 5760);
   EXPECT(at(map, 2880) == "09:59:59:24 at 0.50, count 899999, estimated");
 }
 
 static void test_a_learned_rate_is_kept() {
   name_case("learned");
-  const auto [frames, map] = read(clip(thirty, 0, 100, 0), 25);
-  EXPECT(frames.size() == 100);
-  for (const Frame &frame : frames) EXPECT(is_learned(frame, timecode_Rate_fps30));
+  const auto [found, map] = map_without_jumps(clip(thirty, 0, 100, 0), 25);
+  EXPECT(found.frames.size() == 100);
+  for (const Frame &frame : found.frames) EXPECT(is_learned(frame, timecode_Rate_fps30));
   EXPECT(is_named(only_segment(map), timecode_Standard_fps30) && !only_segment(map).is_rate_given);
 
-  const Found dropping = read(clip(drop_frame, 3, 15, 0), 30);
+  const Found dropping = map_without_jumps(clip(drop_frame, 3, 15, 0), 30).found;
   EXPECT(dropping.frames.size() == 15);
   for (const Frame &frame : dropping.frames) EXPECT(is_learned(frame, timecode_Rate_fps2997_drop));
 }
-
-static bool has_no_rate(const Frame &frame) { return !frame.rate.is_some && !frame.speed.is_some && !frame.is_rate_given; }
 
 static void test_a_clip_whose_numbers_rule_the_rate_out() {
   const Audio audio = clip(thirty, 25, 5, 800);
   for (int project_rate : {24, 25}) {
     name_case("ruled out", project_rate);
-    const auto [frames, map] = read(audio, project_rate);
-    EXPECT(frames.size() == 4 && std::all_of(frames.begin(), frames.end(), has_no_rate));
-    EXPECT(to_string(frames[0].time) == "10:00:00:26" && to_string(frames[3].time) == "10:00:00:29");
+    const auto [found, map] = map_without_jumps(audio, project_rate);
+    EXPECT(found.frames.size() == 4 && std::all_of(found.frames.begin(), found.frames.end(), has_no_rate));
+    EXPECT(to_string(found.frames[0].time) == "10:00:00:26" && to_string(found.frames[3].time) == "10:00:00:29");
     EXPECT(!only_segment(map).rate.is_some && !only_segment(map).is_rate_given && at(map, 0) == "unknown");
   }
-  EXPECT(at(read(audio, 30).map, 0) == "10:00:00:25 at 0.50, count 1080025, estimated");
+  EXPECT(at(map_without_jumps(audio, 30).map, 0) == "10:00:00:25 at 0.50, count 1080025, estimated");
 }
 
 static void test_each_stretch_is_judged_alone() {
   name_case("two stretches");
   Audio audio = clip(thirty, 10, 20, 0);
   silence(audio, 13600, 15200);
-  const auto [frames, map] = read(audio, 25);
-  EXPECT(frames.size() == 8 + 10);
-  for (const Frame &frame : frames) {
+  const auto [found, map] = map_without_jumps(audio, 25);
+  EXPECT(found.frames.size() == 8 + 10);
+  for (const Frame &frame : found.frames) {
     EXPECT(frame.time.frames <= 17 ? is_given(frame, timecode_Rate_fps25) : frame.time.frames >= 20 && has_no_rate(frame));
   }
   EXPECT(map.segments().size() == 2 && at(map, 14400) == "unknown");
@@ -172,7 +155,8 @@ static void test_every_half_second_clip_has_its_starting_time() {
         Audio audio = play(tape, 48000, speed);
         cut_out(audio, 0, 480);
 
-        const std::optional<timecode::Instant> start = read(audio, format.numbers_per_second).map.time_at(0);
+        const timecode::Map map = map_without_jumps(audio, format.numbers_per_second).map;
+        const std::optional<timecode::Instant> start = map.time_at(0);
         EXPECT(start && to_string(start->time) == to_string(tape.times.at(audio.head[0])));
         EXPECT(std::abs(start->fraction - std::fmod(audio.head[0], 1)) < 0.005);
       }

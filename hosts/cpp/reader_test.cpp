@@ -3,72 +3,13 @@
 #include <string>
 
 #include "expect.hpp"
+#include "read_audio.hpp"
 #include "test_signal.hpp"
 #include "timecode_reader.hpp"
 
 using namespace test_signal;
-using timecode::Event;
 using timecode::Frame;
 using timecode::to_string;
-
-static std::vector<Event> read(const Audio &audio, std::function<size_t()> next_block_size) {
-  timecode::Reader reader(audio.sample_rate);
-  std::vector<Event> events;
-  for (size_t at = 0; at < audio.samples.size();) {
-    size_t size = std::min(next_block_size(), audio.samples.size() - at);
-    for (const Event &event : reader.feed(audio.samples.data() + at, size)) events.push_back(event);
-    at += size;
-  }
-  for (const Event &event : reader.finish()) events.push_back(event);
-  return events;
-}
-
-struct Found {
-  std::vector<Frame> frames;
-  std::vector<timecode_Gap> gaps;
-  std::vector<timecode_Jump> jumps;
-};
-
-// Returns how many samples lie between this one and the nearest true edge of a frame.
-static double error_at(int64_t sample, const Audio &audio, const Frame &frame) {
-  return std::abs(audio.head[sample] - std::round(audio.head[sample])) * (frame.end - frame.start);
-}
-
-static void expect_true_frame(const Frame &frame, const Tape &tape, const Audio &audio, int64_t cut) {
-  EXPECT(to_string(frame.time) == to_string(tape.times.at(audio.head[(frame.start + frame.end) / 2])));
-  EXPECT((frame.direction == timecode_Direction_forward) == (audio.head[frame.start] < audio.head[frame.end]));
-  EXPECT(!frame.rate.is_some || frame.rate.value == tape.format.rate);
-
-  // The bits beyond a cut can happen to complete a word, and then that edge has no true place.
-  const double one_bit = (frame.end - frame.start) / 80.0;
-  const int64_t middle = (frame.start + frame.end) / 2;
-  EXPECT(error_at(frame.start, audio, frame) <= one_bit || (frame.start < cut && cut <= middle));
-  EXPECT(error_at(frame.end, audio, frame) <= one_bit || (middle < cut && cut <= frame.end));
-}
-
-// Reads the audio, and checks what has to hold however damaged it is: each frame is true, and the
-// frames and gaps cover each sample once. `cut` is the sample after an edit that may split a frame.
-static Found read_checked(const Tape &tape, const Audio &audio, int64_t cut = -1) {
-  Found found;
-  int64_t covered_to = 0;
-  for (const Event &event : read(audio, [] { return 4096; })) {
-    if (event.kind == timecode_Event_frame) {
-      EXPECT(event.frame.start == covered_to);
-      expect_true_frame(event.frame, tape, audio, cut);
-      covered_to = event.frame.end;
-      found.frames.push_back(event.frame);
-    } else if (event.kind == timecode_Event_gap) {
-      EXPECT(event.gap.start == covered_to && event.gap.start < event.gap.end);
-      covered_to = event.gap.end;
-      found.gaps.push_back(event.gap);
-    } else {
-      EXPECT(event.jump.sample == covered_to);
-      found.jumps.push_back(event.jump);
-    }
-  }
-  EXPECT(covered_to == int64_t(audio.samples.size()));
-  return found;
-}
 
 static Found expect_every_frame(const Tape &tape, const Audio &audio) {
   Found found = read_checked(tape, audio);
@@ -476,9 +417,9 @@ static void test_blocks_make_no_difference() {
     Audio audio = play(tape, 48000, seed % 2 ? 1.1 : -0.9);
     damage_at_random(audio, random);
 
-    std::string whole = describe(read(audio, [&] { return audio.samples.size(); }));
-    EXPECT(describe(read(audio, [] { return 1; })) == whole);
-    EXPECT(describe(read(audio, [&] { return random() % 3 * (random() % 2000); })) == whole);
+    const std::string whole = describe(read(audio, blocks_of(audio.samples.size())).events);
+    EXPECT(describe(read(audio, blocks_of(1)).events) == whole);
+    EXPECT(describe(read(audio, [&] { return random() % 3 * (random() % 2000); }).events) == whole);
   }
 }
 
