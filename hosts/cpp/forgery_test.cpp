@@ -19,7 +19,7 @@ static bool is_forged(const Found &found, const Tape &tape, const Audio &audio) 
 
 static void test_a_resonant_bass_cut() {
   name_case("resonant cut");
-  const Tape tape = Tape{pal, true}.record(9, 30, 20, 0, 250);
+  const Tape tape = Tape{pal, SpareBits::parity_only}.record(9, 30, 20, 0, 250);
   Audio audio = play(tape, 48000);
   two_pole(audio, Pass::high, 720, 1.5);
   two_pole(audio, Pass::low, 7000, 0.707);
@@ -28,16 +28,16 @@ static void test_a_resonant_bass_cut() {
 
 static void test_a_steep_bass_cut_in_reverse() {
   name_case("steep cut");
-  const Tape tape = Tape{pulled_down_film, true}.record(11, 33, 13, 0, 240);
+  const Tape tape = Tape{pulled_down_film, SpareBits::parity_only}.record(11, 33, 13, 0, 240);
   Audio audio = play(tape, 48000, -1);
   for (int i = 0; i < 2; i++) two_pole(audio, Pass::high, 335, 0.707);
   EXPECT(!is_forged(read(audio), tape, audio));
 }
 
 static void test_a_thin_and_dull_recording() {
-  for (bool uses_parity : {true, false}) {
-    name_case("thin and dull", uses_parity);
-    const Tape tape = Tape{pulled_down_film, true, uses_parity}.record(7, 47, 9, 0, 240);
+  for (SpareBits spare_bits : {SpareBits::parity_only, SpareBits::zero}) {
+    name_case("thin and dull", int(spare_bits));
+    const Tape tape = Tape{pulled_down_film, spare_bits}.record(7, 47, 9, 0, 240);
     Audio audio = play(tape, 48000);
     for (int i = 0; i < 3; i++) high_pass(audio, 400);
     low_pass(audio, 4600);
@@ -47,16 +47,16 @@ static void test_a_thin_and_dull_recording() {
 
 static void test_two_timecodes_on_one_channel() {
   name_case("two timecodes");
-  const Tape tape = Tape{pal, true}.record(10, 0, 0, 0, 250);
+  const Tape tape = Tape{pal, SpareBits::parity_only}.record(10, 0, 0, 0, 250);
   Audio audio = play(tape, 48000);
-  mix_in(audio, play(Tape{pal, true}.record(2, 37, 21, 0, 251), 48000), 0.6, 2);
+  mix_in(audio, play(Tape{pal, SpareBits::parity_only}.record(2, 37, 21, 0, 251), 48000), 0.6, 2);
   EXPECT(!is_forged(read(audio), tape, audio));
 }
 
 // The click moves a 1 in the hours to the next cell, and leaves the edges nearly on time.
 static void test_a_click_does_not_pass_for_a_generators_slip() {
   name_case("click");
-  const Tape tape = Tape{thirty, true}.record(16, 58, 34, 7, 3);
+  const Tape tape = Tape{thirty, SpareBits::parity_only}.record(16, 58, 34, 7, 3);
   Audio audio = play(tape, 44100);
   for (size_t start = 891; start < audio.samples.size(); start += 1470) {
     for (size_t i = start; i < start + 8; i++) audio.samples[i] -= 3.59 * level;
@@ -71,7 +71,8 @@ static double between(double low, double high, std::mt19937 &random) {
 
 static Tape tape_at_random(const Format &format, int count, std::mt19937 &random) {
   const int hours = random() % 24, minutes = random() % 60, seconds = random() % 60, frames = 2 + random() % 22;
-  return Tape{format, true, random() % 4 != 0}.record(hours, minutes, seconds, frames, count);
+  const SpareBits spare_bits = random() % 4 ? SpareBits::parity_only : SpareBits::zero;
+  return Tape{format, spare_bits}.record(hours, minutes, seconds, frames, count);
 }
 
 // Most of the bass cuts are near the one that makes a 0 sag through zero before its end, which is
@@ -106,14 +107,13 @@ using Distortion = void(Audio &, const Format &, std::mt19937 &);
 
 // A word has no checksum, so this only shows that forgery is rare.
 static void test_no_clip_is_forged(const char *name, Distortion distort, int rounds) {
-  const Format formats[] = {pulled_down_film, film, pal, thirty, drop_frame};
   const int sample_rates[] = {44100, 48000, 48000, 96000};
   int forged = 0, read_truly = 0;
   for (int seed = 0; seed < rounds; seed++) {
     name_case(name, seed);
     std::mt19937 random(seed);
-    const Tape tape = tape_at_random(formats[seed % 5], 5, random);
-    Audio audio = play(tape, sample_rates[seed % 4], random() % 2 ? 1 : -1);
+    const Tape tape = tape_at_random(in_turn(common_formats, seed), 5, random);
+    Audio audio = play(tape, in_turn(sample_rates, seed), random() % 2 ? 1 : -1);
     distort(audio, tape.format, random);
 
     const Found found = read(audio);

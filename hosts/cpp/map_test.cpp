@@ -15,16 +15,9 @@ using timecode::to_string;
 
 static Map map_of(const Audio &audio) { return read_and_map(audio).map; }
 
-// Returns 25 fps from 10:00:00 and this frame, without its first 480 samples.
-static Audio clip(int first_frame, int count) {
-  Audio audio = play(Tape{pal}.record(10, 0, 0, first_frame, count), 48000);
-  cut_out(audio, 0, 480);
-  return audio;
-}
-
 static void test_a_clip_that_opens_within_a_frame() {
   name_case("clip");
-  const Map map = map_of(clip(0, 100));
+  const Map map = map_of(clip(pal, 0, 100, 480));
   const Segment segment = only_segment(map);
   EXPECT(to_string(segment.first) == "10:00:00:01" && to_string(segment.last) == "10:00:03:24");
   EXPECT(segment.start == 1440 && segment.end == 191520 && segment.direction == timecode_Direction_forward);
@@ -42,7 +35,7 @@ static void test_a_clip_that_opens_within_a_frame() {
 
 static void test_a_clip_that_opens_with_silence() {
   name_case("opening silence");
-  Audio audio = clip(0, 100);
+  Audio audio = clip(pal, 0, 100, 480);
   audio.samples.insert(audio.samples.begin(), 96000, 0);
   const Map map = map_of(audio);
   EXPECT(at(map, 50400) == "09:59:59:01 at 0.50, count 899976, estimated");
@@ -51,13 +44,13 @@ static void test_a_clip_that_opens_with_silence() {
 
 static void test_each_standard_is_named() {
   const std::pair<Format, timecode_Standard> standards[] = {
-      {{timecode_Rate_fps24, 24, 24000.0 / 1001}, timecode_Standard_fps23976},
+      {pulled_down_film, timecode_Standard_fps23976},
       {film, timecode_Standard_fps24},
       {pal, timecode_Standard_fps25},
-      {{timecode_Rate_fps30, 30, 30000.0 / 1001}, timecode_Standard_fps2997},
+      {pulled_down_thirty, timecode_Standard_fps2997},
       {thirty, timecode_Standard_fps30},
       {drop_frame, timecode_Standard_fps2997_drop},
-      {{timecode_Rate_fps2997_drop, 30, 30}, timecode_Standard_fps30_drop},
+      {drop_frame_at_thirty, timecode_Standard_fps30_drop},
   };
   for (const auto &[format, standard] : standards) {
     name_case("standard", standard);
@@ -118,9 +111,9 @@ static void test_a_long_dropout_is_bridged_only_if_it_fits() {
 
 // The frame after this dropout is read, but it's six samples short.
 static void test_a_dropout_that_ends_just_inside_a_frame() {
-  for (bool is_steady : {true, false}) {
-    name_case("just inside", is_steady);
-    Audio audio = play(Tape{pal, is_steady}.record(10, 0, 0, 0, 300), 48000);
+  for (SpareBits spare_bits : {SpareBits::parity_only, SpareBits::changing}) {
+    name_case("just inside", int(spare_bits));
+    Audio audio = play(Tape{pal, spare_bits}.record(10, 0, 0, 0, 300), 48000);
     silence(audio, 106560, 297607);
     const Map map = map_of(audio);
     const Segment segment = only_segment(map);
@@ -135,14 +128,14 @@ static void test_a_dropout_that_ends_just_inside_a_frame() {
 
 // Each dropout begins and ends within a bit of a frame's edge, where it can change that frame's length.
 static void test_any_dropout_in_steady_play_is_bridged() {
-  const Format formats[] = {pulled_down_film, film, pal, thirty, drop_frame};
   for (int seed = 0; seed < 300; seed++) {
     name_case("steady dropout", seed);
     std::mt19937 random(seed);
     std::uniform_real_distribution<double> within_a_bit(-1.0 / 80, 1.0 / 80);
-    const Format &format = formats[seed % 5];
+    const Format &format = in_turn(common_formats, seed);
     const int lost = 1 + random() % 248, count = 10 + lost + 10;
-    const Tape tape = Tape{format, random() % 2 == 0}.record(23, 59, 50 + random() % 10, 2, count);
+    const SpareBits spare_bits = random() % 2 ? SpareBits::changing : SpareBits::parity_only;
+    const Tape tape = Tape{format, spare_bits}.record(23, 59, 50 + random() % 10, 2, count);
     Audio audio = play(tape, seed % 3 ? 48000 : 44100, random() % 2 ? 1 : -1);
 
     const double length = audio.sample_rate / format.frames_per_second;
@@ -169,7 +162,7 @@ static void test_a_time_that_is_recorded_twice() {
 
 static void test_a_clip_that_is_too_short_for_a_rate() {
   name_case("no rate");
-  const Map map = map_of(clip(3, 15));
+  const Map map = map_of(clip(pal, 3, 15, 480));
   const Segment segment = only_segment(map);
   EXPECT(segment.frames_read == 14 && !segment.rate.is_some && !segment.standard.is_some);
   EXPECT(at(map, 2400) == "10:00:00:04 at 0.50, count none, read");
@@ -191,8 +184,7 @@ static void test_damaged_recordings_are_mapped_truly(bool has_project_rate) {
   for (int seed = 0; seed < 200; seed++) {
     name_case("damage", seed, has_project_rate);
     std::mt19937 random(seed);
-    const Format formats[] = {film, pal, thirty, drop_frame};
-    const Tape tape = Tape{formats[seed % 4]}.record(23, 58 + random() % 2, 58, 5, 120);
+    const Tape tape = Tape{in_turn(one_format_per_rate, seed)}.record(23, 58 + random() % 2, 58, 5, 120);
     const double speed = 0.5 + random() % 150 / 100.0;
     Audio audio = play(tape, 48000, random() % 2 ? speed : -speed);
     cut_out(audio, 0, random() % 2000);
@@ -221,7 +213,7 @@ static void test_damaged_recordings_are_mapped_truly(bool has_project_rate) {
 
 static void test_no_time_crashes_a_question() {
   name_case("out of range");
-  const Map map = map_of(clip(0, 100));
+  const Map map = map_of(clip(pal, 0, 100, 480));
   for (int64_t Time::*field : {&Time::hours, &Time::minutes, &Time::seconds, &Time::frames}) {
     for (int64_t value : std::initializer_list<int64_t>{INT64_MIN, -1, 25, 30, 60, INT64_MAX}) {
       Time time{10, 0, 1, 0, false};
@@ -233,7 +225,7 @@ static void test_no_time_crashes_a_question() {
 
 static void test_threads_can_share_a_map() {
   name_case("threads");
-  const Map map = map_of(clip(0, 100));
+  const Map map = map_of(clip(pal, 0, 100, 480));
   std::vector<std::thread> threads;
   for (int first = 0; first < 4; first++) {
     threads.emplace_back([map, first] {
@@ -255,7 +247,7 @@ static void test_misuse_is_an_exception_or_harmless() {
   EXPECT(throws<std::logic_error>([&] { reader.feed(nullptr, 0); }));
   EXPECT(throws<std::logic_error>([&] { reader.finish(); }));
 
-  Map moved_from = map_of(clip(0, 100));
+  Map moved_from = map_of(clip(pal, 0, 100, 480));
   const Map moved_to = std::move(moved_from);
   EXPECT(moved_from.segments().size() == 1 && moved_to.segments().size() == 1);
 }

@@ -19,13 +19,6 @@ static Mapped map_without_jumps(const Audio &audio, std::optional<int> project_r
   return mapped;
 }
 
-// Returns frames from 10:00:00 and this one, without the first `cut` samples that are played.
-static Audio clip(const Format &format, int first_frame, int count, size_t cut, double speed = 1) {
-  Audio audio = play(Tape{format}.record(10, 0, 0, first_frame, count), 48000, speed);
-  cut_out(audio, 0, cut);
-  return audio;
-}
-
 static bool is_given(const Frame &frame, timecode_Rate rate) {
   return frame.rate.is_some && frame.rate.value == rate && frame.is_rate_given;
 }
@@ -86,7 +79,7 @@ static void test_a_dropout_in_the_first_second() {
 
 static void test_a_short_clip_at_23976() {
   name_case("23.976");
-  const auto [found, map] = map_without_jumps(clip({timecode_Rate_fps24, 24, 24000.0 / 1001}, 3, 15, 1001), 24);
+  const auto [found, map] = map_without_jumps(clip(pulled_down_film, 3, 15, 1001), 24);
   EXPECT(found.frames.size() == 14);
   for (const Frame &frame : found.frames) EXPECT(is_given(frame, timecode_Rate_fps24) && has_speed(frame, 0.999));
   EXPECT(at(map, 0) == "10:00:00:03 at 0.50, count 864003, estimated");
@@ -141,13 +134,14 @@ static void test_each_stretch_is_judged_alone() {
   const auto [found, map] = map_without_jumps(audio, 25);
   EXPECT(found.frames.size() == 8 + 10);
   for (const Frame &frame : found.frames) {
-    EXPECT(frame.time.frames <= 17 ? is_given(frame, timecode_Rate_fps25) : frame.time.frames >= 20 && has_no_rate(frame));
+    const int64_t number = frame.time.frames;
+    EXPECT(number <= 17 ? is_given(frame, timecode_Rate_fps25) : number >= 20 && has_no_rate(frame));
   }
   EXPECT(map.segments().size() == 2 && at(map, 14400) == "unknown");
 }
 
 static void test_every_half_second_clip_has_its_starting_time() {
-  for (const Format &format : {film, pal, thirty, drop_frame}) {
+  for (const Format &format : one_format_per_rate) {
     for (int first = 0; first < format.numbers_per_second; first++) {
       for (double speed : {1.0, -1.0, 0.5, -2.0}) {
         name_case("half a second", format.frames_per_second, first, speed);

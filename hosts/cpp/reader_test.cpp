@@ -18,7 +18,7 @@ static Found expect_every_frame(const Tape &tape, const Audio &audio) {
 }
 
 static void test_clean_audio_is_read_to_the_sample() {
-  for (const Format &format : {film, pal, thirty, drop_frame}) {
+  for (const Format &format : one_format_per_rate) {
     for (int sample_rate : {16000, 44100, 48000, 96000, 192000}) {
       for (double speed : {1.0, -1.0}) {
         name_case("clean", format.frames_per_second, sample_rate, speed);
@@ -35,10 +35,10 @@ static void test_clean_audio_is_read_to_the_sample() {
 
 // A simple generator puts each edge on one of its own samples, and a finer recording shows the steps.
 static void test_a_generator_that_rounds_its_edges_loses_nothing() {
-  for (const Format &format : {film, pal, thirty, drop_frame}) {
+  for (const Format &format : one_format_per_rate) {
     for (int generator_rate : {44100, 48000}) {
       name_case("rounded edges", format.frames_per_second, generator_rate);
-      Tape tape = Tape{format, true}.record(1, 2, 3, 4, 60);
+      Tape tape = Tape{format, SpareBits::parity_only}.record(1, 2, 3, 4, 60);
       Audio audio = play(tape, 4 * generator_rate);
       for (size_t i = 0; i < audio.samples.size(); i++) {
         audio.samples[i] = std::copysign(level, audio.samples[i - i % 4]);
@@ -60,36 +60,37 @@ static void expect_every_inner_frame(const Tape &tape, const Audio &audio) {
 }
 
 static void test_a_generator_at_another_sample_rate_loses_nothing() {
-  const Tape dropping = Tape{drop_frame, true}.record(1, 0, 0, 2, 75);
+  const Tape dropping = Tape{drop_frame, SpareBits::parity_only}.record(1, 0, 0, 2, 75);
   for (int sample_rate : {44100, 48000, 96000}) {
     name_case("24 kHz generator", sample_rate);
     expect_every_inner_frame(dropping, play_rounded(dropping, 24000, sample_rate));
   }
 
   name_case("48 kHz generator");
-  const Tape pulled_down = Tape{pulled_down_film, true}.record(1, 0, 0, 2, 75);
+  const Tape pulled_down = Tape{pulled_down_film, SpareBits::parity_only}.record(1, 0, 0, 2, 75);
   expect_every_inner_frame(pulled_down, play_rounded(pulled_down, 48000, 44100));
 }
 
 // A cell is 11 of this generator's samples, and now and then 12, so its halves are never equal.
 static void test_a_generator_with_uneven_half_cells_loses_nothing() {
   name_case("22.05 kHz generator");
-  const Tape tape = Tape{pal, true}.record(1, 0, 0, 2, 75);
+  const Tape tape = Tape{pal, SpareBits::parity_only}.record(1, 0, 0, 2, 75);
   expect_every_inner_frame(tape, play_rounded(tape, 22050, 48000));
 }
 
 static void test_any_generator_and_recorder_lose_nothing() {
   std::mt19937 random(1);
-  for (const Format &format : {pulled_down_film, film, pal, thirty, drop_frame}) {
+  for (const Format &format : common_formats) {
     for (int generator_rate : {16000, 22050, 24000, 32000, 44100, 48000, 96000}) {
       for (int sample_rate : {44100, 48000, 96000, 192000}) {
         for (bool is_reversed : {false, true}) {
           name_case("generator", format.frames_per_second, generator_rate, sample_rate, is_reversed);
           const int hours = random() % 24, minutes = random() % 60, seconds = random() % 60;
-          const Tape drawn = Tape{format, random() % 2 == 0}.record(hours, minutes, seconds, 2, 40);
+          const SpareBits spare_bits = random() % 2 ? SpareBits::changing : SpareBits::parity_only;
+          const Tape drawn = Tape{format, spare_bits}.record(hours, minutes, seconds, 2, 40);
 
           // A slip stands out most in a word with few 1s, as at the top of an hour.
-          for (const Tape &tape : {drawn, Tape{format, true}.record(1, 0, 0, 2, 40)}) {
+          for (const Tape &tape : {drawn, Tape{format, SpareBits::parity_only}.record(1, 0, 0, 2, 40)}) {
             Audio audio = play_rounded(tape, generator_rate, sample_rate, random() % 100 / 100.0);
             if (is_reversed) reverse(audio);
             expect_every_inner_frame(tape, audio);
@@ -251,9 +252,8 @@ static void test_damage_never_gives_a_wrong_time(int rounds) {
   for (int seed = 0; seed < rounds; seed++) {
     name_case("damage", seed);
     std::mt19937 random(seed);
-    const Format formats[] = {film, pal, thirty, drop_frame};
     int hours = random() % 24, minutes = random() % 60, seconds = 50 + random() % 10;
-    Tape tape = Tape{formats[seed % 4]}.record(hours, minutes, seconds, 5, 100);
+    Tape tape = Tape{in_turn(one_format_per_rate, seed)}.record(hours, minutes, seconds, 5, 100);
     double speed = 0.5 + random() % 150 / 100.0;
     Audio audio = play(tape, 48000, random() % 2 ? speed : -speed);
     damage_at_random(audio, random);
@@ -269,7 +269,7 @@ static void test_damage_never_gives_a_wrong_time(int rounds) {
 
 static void test_a_short_dropout_in_every_frame_is_a_gap() {
   // Half a millisecond is lost from the digits of the minutes, where two 1s could pass for 0s.
-  Tape tape = Tape{pal, true}.record(10, 37, 20, 5, 50);
+  Tape tape = Tape{pal, SpareBits::parity_only}.record(10, 37, 20, 5, 50);
   for (size_t place : {783, 807, 975}) {
     name_case("dropout in every frame", place);
     Audio audio = play(tape, 48000);
@@ -281,7 +281,7 @@ static void test_a_short_dropout_in_every_frame_is_a_gap() {
 static void test_a_dropout_is_not_smoothed_into_another_digit() {
   // A lane that averages 16 samples would read second 37 as 31 here, with every edge on time.
   name_case("smoothed dropout");
-  Tape tape = Tape{film, true}.record(15, 36, 37, 5, 3);
+  Tape tape = Tape{film, SpareBits::parity_only}.record(15, 36, 37, 5, 3);
   Audio audio = play(tape, 48000, -1);
   for (size_t at = 1533; at < audio.samples.size(); at += 2000) silence(audio, at, at + 30);
   EXPECT(read_checked(tape, audio).frames.empty());
@@ -314,16 +314,16 @@ static void damage_every_frame(Audio &audio, size_t frame_length, Burst burst, s
 // Neighbors can't vouch for a frame when all are damaged alike, as by mains buzz or a recorder that
 // drops part of each buffer. A loud burst can still forge a word, so this only shows that it's rare.
 static void test_damage_in_every_frame_gives_no_wrong_time() {
+  const Format whole_sample_formats[] = {film, pal, thirty};
   const int rounds = 5000;
   for (Burst burst : {dropout, held_sample, dip, click, crackle, buzz}) {
     int read = 0;
     for (int seed = 0; seed < rounds; seed++) {
       name_case("damage in every frame", int(burst), seed);
       std::mt19937 random(seed);
-      const Format formats[] = {film, pal, thirty};
-      const Format &format = formats[seed % 3];
+      const Format &format = in_turn(whole_sample_formats, seed);
       int hours = random() % 24, minutes = random() % 60, seconds = random() % 60;
-      Tape tape = Tape{format, true}.record(hours, minutes, seconds, random() % 20, 3);
+      Tape tape = Tape{format, SpareBits::parity_only}.record(hours, minutes, seconds, random() % 20, 3);
       Audio audio = play(tape, 48000, random() % 2 ? 1 : -1);
       damage_every_frame(audio, 48000 / format.numbers_per_second, burst, random);
       read += !read_checked(tape, audio).frames.empty();
@@ -368,8 +368,7 @@ static void test_a_jump_among_damage_is_reported_once(int rounds) {
   for (int seed = 0; seed < rounds; seed++) {
     name_case("jump among damage", seed);
     std::mt19937 random(seed);
-    const Format formats[] = {film, pal, thirty, drop_frame};
-    const Splice splice = splice_at_random(formats[seed % 4], random);
+    const Splice splice = splice_at_random(in_turn(one_format_per_rate, seed), random);
     const double speed = 0.5 + random() % 150 / 100.0;
     const bool is_forward = random() % 2;
     Audio audio = play(splice.tape, 48000, is_forward ? speed : -speed);

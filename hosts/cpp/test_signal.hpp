@@ -24,7 +24,19 @@ inline constexpr Format film{timecode_Rate_fps24, 24, 24};
 inline constexpr Format pulled_down_film{timecode_Rate_fps24, 24, 24000.0 / 1001};
 inline constexpr Format pal{timecode_Rate_fps25, 25, 25};
 inline constexpr Format thirty{timecode_Rate_fps30, 30, 30};
+inline constexpr Format pulled_down_thirty{timecode_Rate_fps30, 30, 30000.0 / 1001};
 inline constexpr Format drop_frame{timecode_Rate_fps2997_drop, 30, 30000.0 / 1001};
+inline constexpr Format drop_frame_at_thirty{timecode_Rate_fps2997_drop, 30, 30};
+
+// The first has a format for each way of numbering frames, and the second adds 23.976.
+inline constexpr Format one_format_per_rate[] = {film, pal, thirty, drop_frame};
+inline constexpr Format common_formats[] = {pulled_down_film, film, pal, thirty, drop_frame};
+
+// Gives a test's seeds each item of a list in turn.
+template <typename Item, size_t count>
+const Item &in_turn(const Item (&items)[count], int seed) {
+  return items[seed % count];
+}
 
 inline Time next_time(Time time, const Format &format) {
   if (++time.frames < format.numbers_per_second) return time;
@@ -37,13 +49,20 @@ inline Time next_time(Time time, const Format &format) {
   return time;
 }
 
+// What a word has in the bits that aren't part of its time.
+enum class SpareBits {
+  // The user bits keep changing, since a reader mustn't depend on them.
+  changing,
+  // As on most generators, the user bits are 0, and the parity bit makes each word begin alike.
+  parity_only,
+  // Some generators leave the parity bit at 0 too.
+  zero,
+};
+
 // What was recorded: each frame's time, and the 160 half cells of each.
 struct Tape {
   Format format;
-  // As on most generators, the user bits are 0, and the parity bit makes each word begin alike.
-  bool is_steady = false;
-  // Some steady generators leave the parity bit at 0.
-  bool uses_parity = true;
+  SpareBits spare_bits = SpareBits::changing;
   std::vector<Time> times = {};
   std::vector<bool> half_cells = {};
 
@@ -59,11 +78,11 @@ struct Tape {
                               time.seconds % 10, time.seconds / 10,
                               time.minutes % 10, time.minutes / 10,
                               time.hours % 10,   time.hours / 10};
-    // Otherwise the user bits keep changing, since a reader mustn't depend on them.
-    uint64_t data = is_steady ? 0 : (times.size() * 0x9E3779B97F4A7C15) & 0xF0F0F0F0F0F0F0F0;
+    uint64_t data = spare_bits == SpareBits::changing ? (times.size() * 0x9E3779B97F4A7C15) & 0xF0F0F0F0F0F0F0F0 : 0;
     for (int i = 0; i < 8; i++) data |= uint64_t(digits[i]) << (8 * i);
     const int parity_bit = format.numbers_per_second == 25 ? 59 : 27;
-    if (is_steady && uses_parity && std::bitset<64>(data).count() % 2 == 0) data |= uint64_t(1) << parity_bit;
+    const bool is_even = std::bitset<64>(data).count() % 2 == 0;
+    if (spare_bits == SpareBits::parity_only && is_even) data |= uint64_t(1) << parity_bit;
 
     bool is_high = !half_cells.empty() && half_cells.back();
     for (int bit = 0; bit < 80; bit++) {
@@ -201,6 +220,13 @@ inline void add_ringing(Audio &audio, size_t start, double strength, double hert
 inline void cut_out(Audio &audio, size_t start, size_t end) {
   audio.samples.erase(audio.samples.begin() + start, audio.samples.begin() + end);
   audio.head.erase(audio.head.begin() + start, audio.head.begin() + end);
+}
+
+// Returns frames from 10:00:00 and this one at 48 kHz, without the first `cut` samples that are played.
+inline Audio clip(const Format &format, int first_frame, int count, size_t cut, double speed = 1) {
+  Audio audio = play(Tape{format}.record(10, 0, 0, first_frame, count), 48000, speed);
+  cut_out(audio, 0, cut);
+  return audio;
 }
 
 // Adds bursts of silence, noise, inversion, clicks and bad numbers, and then filters and noise.
