@@ -1,3 +1,3 @@
 #!/bin/sh
-# Tests the built library's events. An argument sets how many damaged recordings to try.
-exec hosts/cpp/run.sh reader_test "$@"
+# Tests that the built library reads every frame of unbroken play.
+exec hosts/cpp/run.sh reader_test

@@ -1,4 +1,4 @@
-// Tests the built library on audio whose every frame is distorted alike, so that wrong words could
+// Tests the built library on audio whose every frame is damaged alike, so that wrong words could
 // vouch for each other.
 #include <cstdio>
 #include <string>
@@ -62,6 +62,72 @@ static void test_a_click_does_not_pass_for_a_generators_slip() {
     for (size_t i = start; i < start + 8; i++) audio.samples[i] -= 3.59 * level;
   }
   EXPECT(!is_forged(read(audio), tape, audio));
+}
+
+static void test_a_short_dropout_in_every_frame_is_a_gap() {
+  // Half a millisecond is lost from the digits of the minutes, where two 1s could pass for 0s.
+  Tape tape = Tape{pal, SpareBits::parity_only}.record(10, 37, 20, 5, 50);
+  for (size_t place : {783, 807, 975}) {
+    name_case("dropout in every frame", place);
+    Audio audio = play(tape, 48000);
+    for (size_t at = place; at < audio.samples.size(); at += 1920) silence(audio, at, at + 22);
+    EXPECT(read_checked(tape, audio).frames.empty());
+  }
+}
+
+static void test_a_dropout_is_not_smoothed_into_another_digit() {
+  // A lane that averages 16 samples would read second 37 as 31 here, with every edge on time.
+  name_case("smoothed dropout");
+  Tape tape = Tape{film, SpareBits::parity_only}.record(15, 36, 37, 5, 3);
+  Audio audio = play(tape, 48000, -1);
+  for (size_t at = 1533; at < audio.samples.size(); at += 2000) silence(audio, at, at + 30);
+  EXPECT(read_checked(tape, audio).frames.empty());
+}
+
+enum Burst { dropout, held_sample, dip, click, crackle, buzz };
+
+// Adds the same short burst at the same place in each frame.
+static void damage_every_frame(Audio &audio, size_t frame_length, Burst burst, std::mt19937 &random) {
+  std::uniform_real_distribution<double> unit;
+  const size_t length = 1 + random() % 48;
+  const double strength = 8 * unit(random) - 4, hertz = 500 + 5000 * unit(random);
+  std::vector<double> noise(length);
+  for (double &sample : noise) sample = strength * level * (2 * unit(random) - 1);
+
+  for (size_t start = random() % frame_length; start < audio.samples.size(); start += frame_length) {
+    if (burst == buzz) {
+      add_ringing(audio, start, strength, hertz, length);
+      continue;
+    }
+    for (size_t i = 0; i < length && start + i < audio.samples.size(); i++) {
+      float &sample = audio.samples[start + i];
+      const double damaged[] = {0, audio.samples[start], sample * std::abs(strength) / 8,
+                                sample + strength * level, sample + noise[i]};
+      sample = damaged[burst];
+    }
+  }
+}
+
+// Neighbors can't vouch for a frame when all are damaged alike, as by mains buzz or a recorder that
+// drops part of each buffer. A loud burst can still forge a word, so this only shows that it's rare.
+static void test_damage_in_every_frame_gives_no_wrong_time() {
+  const Format whole_sample_formats[] = {film, pal, thirty};
+  const int rounds = 5000;
+  for (Burst burst : {dropout, held_sample, dip, click, crackle, buzz}) {
+    int read = 0;
+    for (int seed = 0; seed < rounds; seed++) {
+      name_case("damage in every frame", int(burst), seed);
+      std::mt19937 random(seed);
+      const Format &format = in_turn(whole_sample_formats, seed);
+      int hours = random() % 24, minutes = random() % 60, seconds = random() % 60;
+      Tape tape = Tape{format, SpareBits::parity_only}.record(hours, minutes, seconds, random() % 20, 3);
+      Audio audio = play(tape, 48000, random() % 2 ? 1 : -1);
+      damage_every_frame(audio, 48000 / format.numbers_per_second, burst, random);
+      read += !read_checked(tape, audio).frames.empty();
+    }
+    // A burst that does no harm is no excuse to report nothing.
+    EXPECT(read > rounds / 5);
+  }
 }
 
 // Draws a number whose logarithm is spread evenly.
@@ -131,7 +197,7 @@ static void test_no_clip_is_forged(const char *name, Distortion distort, int rou
   EXPECT(read_truly > rounds / 5);
 }
 
-// An argument sets how many clips of each kind to try.
+// An argument sets how many filtered clips to try, and as many mixed ones.
 int main(int argc, char **argv) {
   const int rounds = argc > 1 ? std::stoi(argv[1]) : 15000;
   test_a_resonant_bass_cut();
@@ -139,6 +205,9 @@ int main(int argc, char **argv) {
   test_a_thin_and_dull_recording();
   test_two_timecodes_on_one_channel();
   test_a_click_does_not_pass_for_a_generators_slip();
+  test_a_short_dropout_in_every_frame_is_a_gap();
+  test_a_dropout_is_not_smoothed_into_another_digit();
+  test_damage_in_every_frame_gives_no_wrong_time();
   test_no_clip_is_forged("filtered", filter_at_random, rounds);
   test_no_clip_is_forged("mixed", mix_at_random, rounds);
   std::puts("All tests passed.");
