@@ -17,10 +17,7 @@ static void test_a_generator_that_rounds_its_edges_loses_nothing() {
     for (int generator_rate : {44100, 48000}) {
       name_case("rounded edges", format.frames_per_second, generator_rate);
       Tape tape = Tape{format, SpareBits::parity_only}.record(1, 2, 3, 4, 60);
-      Audio audio = play(tape, 4 * generator_rate);
-      for (size_t i = 0; i < audio.samples.size(); i++) {
-        audio.samples[i] = std::copysign(level, audio.samples[i - i % 4]);
-      }
+      Audio audio = play_rounded(tape, generator_rate, 4 * generator_rate);
       add_noise(audio, 30);
       EXPECT(read_checked(tape, audio).frames.size() == tape.times.size());
     }
