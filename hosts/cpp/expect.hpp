@@ -54,6 +54,18 @@ inline std::string describe(const std::vector<timecode::Event> &events) {
   return text;
 }
 
+inline bool is_given(const timecode::Frame &frame, timecode_Rate rate) {
+  return frame.rate.is_some && frame.rate.value == rate && frame.is_rate_given;
+}
+
+inline bool is_learned(const timecode::Frame &frame, timecode_Rate rate) {
+  return frame.rate.is_some && frame.rate.value == rate && !frame.is_rate_given;
+}
+
+inline bool has_no_rate(const timecode::Frame &frame) {
+  return !frame.rate.is_some && !frame.speed.is_some && !frame.is_rate_given;
+}
+
 inline timecode::Segment only_segment(const timecode::Map &map) {
   EXPECT(map.segments().size() == 1);
   return map.segments()[0];

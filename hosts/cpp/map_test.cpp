@@ -36,7 +36,7 @@ static void test_a_clip_that_opens_within_a_frame() {
 static void test_a_clip_that_opens_with_silence() {
   name_case("opening silence");
   Audio audio = clip(pal, 0, 100, 480);
-  audio.samples.insert(audio.samples.begin(), 96000, 0);
+  insert_silence(audio, 0, 96000);
   const Map map = map_of(audio);
   EXPECT(at(map, 50400) == "09:59:59:01 at 0.50, count 899976, estimated");
   EXPECT(at(map, 49000) == "unknown");

@@ -19,18 +19,6 @@ static Mapped map_without_jumps(const Audio &audio, std::optional<int> project_r
   return mapped;
 }
 
-static bool is_given(const Frame &frame, timecode_Rate rate) {
-  return frame.rate.is_some && frame.rate.value == rate && frame.is_rate_given;
-}
-
-static bool is_learned(const Frame &frame, timecode_Rate rate) {
-  return frame.rate.is_some && frame.rate.value == rate && !frame.is_rate_given;
-}
-
-static bool has_no_rate(const Frame &frame) {
-  return !frame.rate.is_some && !frame.speed.is_some && !frame.is_rate_given;
-}
-
 // A speed may be out by as much as one sample makes it.
 static bool has_speed(const Frame &frame, double speed) {
   return frame.speed.is_some && std::abs(frame.speed.value / speed - 1) * (frame.end - frame.start) < 1.01;
@@ -97,7 +85,7 @@ static void test_a_short_clip_in_reverse_at_half_speed() {
 static void test_a_short_clip_that_opens_with_silence() {
   name_case("opening silence");
   Audio audio = clip(pal, 0, 15, 960);
-  audio.samples.insert(audio.samples.begin(), 4800, 0);
+  insert_silence(audio, 0, 4800);
   const auto [found, map] = map_without_jumps(audio, 25);
   EXPECT(to_string(found.frames.at(0).time) == "10:00:00:01" && found.frames[0].start == 5760);
   EXPECT(at(map, 2880) == "09:59:59:24 at 0.50, count 899999, estimated");

@@ -208,6 +208,13 @@ inline void silence(Audio &audio, size_t start, size_t end) {
   std::fill(audio.samples.begin() + start, audio.samples.begin() + end, 0);
 }
 
+// Puts silence in before this sample, while the play head stands still.
+inline void insert_silence(Audio &audio, size_t at, size_t length) {
+  const double head = audio.head[at];
+  audio.samples.insert(audio.samples.begin() + at, length, 0);
+  audio.head.insert(audio.head.begin() + at, length, head);
+}
+
 // Adds a pulse that rings and dies away, as a dimmer's buzz does. `strength` is against the signal.
 inline void add_ringing(Audio &audio, size_t start, double strength, double hertz, double decay_samples) {
   const double step = 2 * std::acos(-1.0) * hertz / audio.sample_rate;

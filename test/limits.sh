@@ -1,0 +1,3 @@
+#!/bin/sh
+# Shows the limits that README.md gives.
+exec hosts/cpp/run.sh limits_test
