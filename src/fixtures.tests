@@ -2,6 +2,8 @@
 
 import random
 import ./counting { FrameNumber, Hour, Minute, Rate, Second, Time }
+import ./framer { Direction }
+import ./sighting { Sighting }
 import ./timeline { Event, Frame }
 
 pub fn at(hours: Hour, minutes: Minute, seconds: Second, frames: FrameNumber) -> Time {
@@ -79,6 +81,22 @@ pub fn times_from(first: Time, count: Size, rate: Rate) -> List<Time> {
   }
 
   times
+}
+
+// Returns back-to-back sightings of this length. In reverse, the last time is played first. With
+// the usual length, 2,500 samples a second is 25 frames.
+pub fn laid_out(
+  times: [Time],
+  start: Size = 0,
+  direction: Direction = :forward,
+  length: Size = 100,
+) -> List<Sighting> {
+  List.filled_by(times.size, i => Sighting {
+    time: times[if direction is :forward { i } else { times.size - 1 - i }],
+    direction,
+    start: start + i * length,
+    end: start + (i + 1) * length,
+  })
 }
 
 // Sums up events, as in "3 frames, gap 300..400, 25 frames".

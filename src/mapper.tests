@@ -1,21 +1,11 @@
 import ./counting { Rate, Time }
-import ./fixtures { at, drop_at, times_from }
+import ./fixtures { at, drop_at, laid_out, times_from }
 import ./framer { Direction }
 import ./place_index { Place }
 import ./project_rate { ProjectRate, with_project_rate }
 import ./recording_map { Instant }
 import ./sighting { Sighting }
 import ./tracker { Tracker }
-
-// Returns back-to-back frames of this length. In reverse, the last time is played first.
-fn played(times: [Time], start: Size, length: Size, way: Direction = :forward) -> List<Sighting> {
-  List.filled_by(times.size, i => Sighting {
-    time: times[if way is :forward { i } else { times.size - 1 - i }],
-    direction: way,
-    start: start + i * length,
-    end: start + (i + 1) * length,
-  })
-}
 
 // At 2,500 samples a second, a frame of 25 fps takes 100.
 fn map_of(
@@ -39,7 +29,7 @@ fn with_gap(missing: Size, gap: Size, lengths: (Size, Size), way: Direction) -> 
   times = times_from(at(23, 59, 58, 8), 80 + missing, :fps25)
   (early, late) = (times[..40], times[40 + missing..])
   (before, after) = if way is :forward { (early, late) } else { (late, early) }
-  played(before, 0, lengths.0, way) + played(after, 40 * lengths.0 + gap, lengths.1, way)
+  laid_out(before, 0, way, lengths.0) + laid_out(after, 40 * lengths.0 + gap, way, lengths.1)
 }
 
 // Returns the frames that each segment has read, and those that it's missing.
@@ -63,7 +53,7 @@ test "a segment tells of its frames, and not of the gaps at the ends" {
     standard: :fps25,
   }
 
-  expect map_of(played(times, 70, 100, :reverse), 30).segments() == [expected]
+  expect map_of(laid_out(times, 70, :reverse), 30).segments() == [expected]
 }
 
 test "a recording with no frames has no segments" {
@@ -114,14 +104,14 @@ test "the mean is over the frames that were read" {
 
   // The mean of these frames' own speeds would be 18.75.
   times = times_from(at(1, 0, 0, 0), 60, :fps25)
-  uneven = map_of(played(times[..30], 0, 100) + played(times[30..], 3000, 200)).segments()[0]
+  uneven = map_of(laid_out(times[..30]) + laid_out(times[30..], 3000, length: 200)).segments()[0]
   expect uneven.frames_per_second == 50.0 / 3.0 and uneven.standard is none
 }
 
 test "missing frames don't count toward the 24 that a name takes" {
   times = times_from(drop_at(0, 0, 59, 0), 44, :fps2997_drop)
   (count, is_named) = each((23, false), (24, true))
-  map = map_of(played(times[..12], 0, 100) + played(times[32..][..count - 12], 3200, 100), 0, 3000)
+  map = map_of(laid_out(times[..12]) + laid_out(times[32..][..count - 12], 3200), 0, 3000)
   expect counts(map) == [(count, 20)]
   expect (map.segments()[0].standard == :fps30_drop) == is_named
 }
@@ -129,14 +119,14 @@ test "missing frames don't count toward the 24 that a name takes" {
 test "a gap isn't bridged unless both sides have a rate" {
   times = times_from(at(1, 0, 0, 2), 60, :fps25)
   count = each(5, 50)
-  sightings = played(times[..5], 0, 100) + played(times[10..][..count], 1000, 100)
+  sightings = laid_out(times[..5]) + laid_out(times[10..][..count], 1000)
   expect counts(map_of(sightings)) == [(5, 0), (count, 0)]
 }
 
 test "a given rate bridges a gap, and a segment's is given only if all of its frames' are" {
   times = times_from(at(1, 0, 0, 2), 60, :fps25)
   (count, is_given) = each((5, true), (50, false))
-  sightings = played(times[..5], 0, 100) + played(times[10..][..count], 1000, 100)
+  sightings = laid_out(times[..5]) + laid_out(times[10..][..count], 1000)
   map = map_of(sightings, project_rate: 25)
   expect counts(map) == [(5 + count, 5)]
   expect map.segments()[0].is_rate_given == is_given
@@ -146,7 +136,7 @@ test "a segment's rate isn't given if only the frames in its middle learned it" 
   // The last frames are 4% slower, so the learned rate doesn't carry over to them.
   times = times_from(at(1, 0, 0, 10), 30, :fps25)
   sightings =
-    played(times[..5], 0, 100) + played(times[6..20], 600, 100) + played(times[21..], 2100, 104)
+    laid_out(times[..5]) + laid_out(times[6..20], 600) + laid_out(times[21..], 2100, length: 104)
   map = map_of(sightings, project_rate: 25)
   expect counts(map_of(sightings)) == [(5, 0), (14, 0), (9, 0)]
   expect counts(map) == [(28, 2)] and not map.segments()[0].is_rate_given
@@ -154,25 +144,25 @@ test "a segment's rate isn't given if only the frames in its middle learned it" 
 
 test "a segment whose rate is given can be named" {
   times = times_from(at(1, 0, 0, 5), 40, :fps25)
-  map = map_of(played(times[..15], 0, 100) + played(times[25..], 2500, 100), project_rate: 25)
+  map = map_of(laid_out(times[..15]) + laid_out(times[25..], 2500), project_rate: 25)
   expect map.segments() is [segment] and segment.is_rate_given and segment.standard == :fps25
 }
 
 test "a given rate bridges no jump or turn, and no gap that only another rate fits" {
   times = times_from(at(1, 0, 0, 5), 60, :fps30)
   next = each(
-    played(times[11..16], 1000, 100),
-    played(times[3..8], 1000, 100, :reverse),
-    played(times[30..35], 3000, 100),
-    played(times[10..], 1000, 100),
+    laid_out(times[11..16], 1000),
+    laid_out(times[3..8], 1000, :reverse),
+    laid_out(times[30..35], 3000),
+    laid_out(times[10..], 1000),
   )
-  map = map_of(played(times[..5], 0, 100) + next, project_rate: 25)
+  map = map_of(laid_out(times[..5]) + next, project_rate: 25)
   expect counts(map) == [(5, 0), (next.size, 0)]
   expect map.time_at(each(500, next[0].start - 1)) is none
 }
 
 test "nothing is counted or estimated from a number that rules the project's rate out" {
-  map = map_of(played(times_from(at(0, 0, 0, 26), 3, :fps30), 0, 100), 100, project_rate: 25)
+  map = map_of(laid_out(times_from(at(0, 0, 0, 26), 3, :fps30)), 100, project_rate: 25)
   expect map.time_at(100)
     == Instant { time: at(0, 0, 0, 27), fraction: 0.0, count: none, source: :read }
   expect places(map, at(0, 0, 0, 27)) == [Place { start: 100, end: 200, source: :read }]
@@ -182,15 +172,15 @@ test "nothing is counted or estimated from a number that rules the project's rat
 test "a jump or a turn ends a segment" {
   times = times_from(at(1, 0, 0, 0), 90, :fps25)
   start = each(4000, 5000)
-  next = each(played(times[5..45], start, 100), played(times[..40], start, 100, :reverse))
-  expect counts(map_of(played(times[..40], 0, 100) + next)) == [(40, 0), (40, 0)]
+  next = each(laid_out(times[5..45], start), laid_out(times[..40], start, :reverse))
+  expect counts(map_of(laid_out(times[..40]) + next)) == [(40, 0), (40, 0)]
 }
 
 test "a sample in a reported frame is read, and in reverse its fraction counts from the end" {
   times = times_from(at(0, 0, 1, 0), 40, :fps25)
   (way, sample) = each((Direction.forward, 325), (Direction.reverse, 3674))
   expected = Instant { time: at(0, 0, 1, 3), fraction: 0.25, count: 28, source: :read }
-  expect map_of(played(times, 0, 100, way)).time_at(sample) == expected
+  expect map_of(laid_out(times, 0, way)).time_at(sample) == expected
 }
 
 test "missing frames share their gap, with each boundary rounded down" {
@@ -208,14 +198,14 @@ test "missing frames share their gap, with each boundary rounded down" {
 
 test "each end is estimated for 25 frames, at the length of the frame that's nearest" {
   times = times_from(drop_at(0, 0, 59, 20), 90, :fps2997_drop)
-  map = map_of(played(times[25..45], 3000, 100) + played(times[45..65], 5000, 80), 3000)
+  map = map_of(laid_out(times[25..45], 3000) + laid_out(times[45..65], 5000, length: 80), 3000)
   expect map.time_at(each(499, 8600)) is none
   expect map.time_at(500)?.time == times[0] and map.time_at(8599)?.time == times[89]
   expect map.time_at(each(500, 2999, 6600, 8599))?.source == :estimated
 }
 
 test "an estimate that's cut off keeps its fraction, and ends with the recording" {
-  map = map_of(played(times_from(at(0, 0, 0, 0), 40, :fps25), 30, 100, :reverse), 51)
+  map = map_of(laid_out(times_from(at(0, 0, 0, 0), 40, :fps25), 30, :reverse), 51)
   expect map.time_at(0)
     == Instant { time: at(0, 0, 1, 15), fraction: 0.29, count: 40, source: :estimated }
   expect map.time_at(4080)
@@ -225,15 +215,15 @@ test "an estimate that's cut off keeps its fraction, and ends with the recording
 
 test "nothing is estimated in a gap that holds a jump or a turn" {
   times = times_from(at(1, 0, 0, 0), 95, :fps25)
-  next = each(played(times[55..], 5000, 100), played(times[11..51], 5000, 100, :reverse))
-  map = map_of(played(times[..40], 0, 100) + next)
+  next = each(laid_out(times[55..], 5000), laid_out(times[11..51], 5000, :reverse))
+  map = map_of(laid_out(times[..40]) + next)
   expect List.filled_by(1000, i => map.time_at(4000 + i)).all(instant => instant is none)
 }
 
 test "an end isn't estimated from a frame with no rate, even if others have one" {
   short = times_from(at(7, 0, 0, 5), 5, :fps25)
   times = short + times_from(at(1, 0, 0, 0), 40, :fps25) + short
-  map = map_of(played(times, 50, 100), 50)
+  map = map_of(laid_out(times, 50), 50)
   expect map.time_at(each(49, 5050)) is none
   expect map.time_at(50) == Instant { time: short[0], fraction: 0.0, count: none, source: :read }
 }
@@ -244,9 +234,9 @@ fn places(map: RecordingMap, time: Time) -> List<Place> {
 
 test "a time has each of its places, in order, and trimmed to the recording" {
   times = times_from(at(1, 0, 0, 0), 41, :fps25)
-  there = played(times[1..], 30, 100)
-  back = played(times[..40], 4030, 100, :reverse)
-  map = map_of(there + back + played(times[1..], 8030, 100, :reverse), 60)
+  there = laid_out(times[1..], 30)
+  back = laid_out(times[..40], 4030, :reverse)
+  map = map_of(there + back + laid_out(times[1..], 8030, :reverse), 60)
   expect places(map, times[0]) == [
     Place { start: 0, end: 30, source: :estimated },
     Place { start: 7930, end: 8030, source: :read },
@@ -255,26 +245,26 @@ test "a time has each of its places, in order, and trimmed to the recording" {
 }
 
 test "a frame that lies just outside the recording has no place" {
-  map = map_of(played(times_from(at(1, 0, 0, 2), 40, :fps25), 100, 100), 100)
+  map = map_of(laid_out(times_from(at(1, 0, 0, 2), 40, :fps25), 100), 100)
   expect places(map, each(at(1, 0, 0, 1), at(1, 0, 1, 17))).size == 1
   expect places(map, each(at(1, 0, 0, 0), at(1, 0, 1, 18))).is_empty()
 }
 
 test "a frame with no rate has a place" {
-  map = map_of(played(times_from(at(1, 0, 0, 5), 3, :fps25), 0, 100))
+  map = map_of(laid_out(times_from(at(1, 0, 0, 5), 3, :fps25)))
   expect places(map, at(1, 0, 0, 6)) == [Place { start: 100, end: 200, source: :read }]
 }
 
 test "a time that can't exist, or has the other flag, has no places" {
-  plain = map_of(played(times_from(at(0, 0, 59, 0), 60, :fps25), 0, 100))
-  dropping = map_of(played(times_from(drop_at(0, 0, 59, 0), 60, :fps2997_drop), 0, 100))
+  plain = map_of(laid_out(times_from(at(0, 0, 59, 0), 60, :fps25)))
+  dropping = map_of(laid_out(times_from(drop_at(0, 0, 59, 0), 60, :fps2997_drop)))
   expect places(plain, each(at(0, 0, 59, 25), drop_at(0, 0, 59, 5))).is_empty()
   expect places(dropping, each(drop_at(0, 1, 0, 0), at(0, 0, 59, 5))).is_empty()
 }
 
 test "a field that's out of range doesn't carry into the next" {
   first = each(at(23, 59, 59, 0), at(0, 0, 59, 0), at(0, 59, 59, 0))
-  map = map_of(played(times_from(first, 90, :fps30), 0, 100))
+  map = map_of(laid_out(times_from(first, 90, :fps30)))
   (hours, minutes, seconds, frames) = each(
     (24, 0, 0, 0),
     (-1, 59, 59, 0),
@@ -293,7 +283,7 @@ test "a 13-hour day of 4,680 takes answers 100,000 of each question" {
   var sightings = List<Sighting>()
   for second in 0..13 * 3600 by 10 {
     first = at(second / 3600, second / 60 % 60, second % 60, 1)
-    sightings.append(played(times_from(first, 249, :fps25), sightings.size * 1920, 1920))
+    sightings.append(laid_out(times_from(first, 249, :fps25), sightings.size * 1920, length: 1920))
   }
 
   map = map_of(sightings, 0, 48_000)

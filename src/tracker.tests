@@ -1,17 +1,7 @@
 import ./counting { FrameNumber, Time }
-import ./fixtures { at, drop_at, frames_in, outline, times_from }
+import ./fixtures { at, drop_at, frames_in, laid_out, outline, times_from }
 import ./framer { Direction }
 import ./timeline { Jump }
-
-// Returns back-to-back sightings of 100 samples each, so 2,500 samples a second is 25 frames.
-fn laid_out(times: [Time], start: Size = 0, direction: Direction = :forward) -> List<Sighting> {
-  List.filled_by(times.size, i => Sighting {
-    time: times[if direction is :forward { i } else { times.size - 1 - i }],
-    direction,
-    start: start + i * 100,
-    end: start + (i + 1) * 100,
-  })
-}
 
 fn track(sightings: [Sighting]) -> List<Event> {
   var tracker = Tracker(2500), events = List<Event>()
@@ -151,14 +141,7 @@ test "the rate carries over a dropout" {
 test "the rate carries over a dropout only if the pace is within 2%" {
   (length, is_carried) = each((99, true), (102, true), (97, false), (103, false))
   times = times_from(at(1, 0, 0, 0), 40, :fps25)
-  after = List.filled_by(3, i => Sighting {
-    time: times[35 + i],
-    direction: :forward,
-    start: 3500 + i * length,
-    end: 3500 + (i + 1) * length,
-  })
-
-  events = track(laid_out(times[..30]) + after)
+  events = track(laid_out(times[..30]) + laid_out(times[35..38], 3500, length: length))
   expect outline(events) == "30 frames, gap 3000..3500, 3 frames"
   expect frames_in(events)[30..].all(frame => (frame.rate == :fps25) == is_carried)
 }
@@ -314,9 +297,8 @@ test "drop-frame speed is measured against 29.97, and other pulled-down rates re
   // At 60 kHz, these lengths give 29.97 and 23.98 frames a second.
   (rate, length) = each((Rate.fps2997_drop, 2002), (Rate.fps30, 2002), (Rate.fps24, 2502))
   var tracker = Tracker(60_000), events = List<Event>()
-  for index, time in times_from(at(1, 0, 0, 0), 70, rate) {
-    start = index * length
-    events.append(tracker.add(Sighting { time, direction: :forward, start, end: start + length }))
+  for sighting in laid_out(times_from(at(1, 0, 0, 0), 70, rate), length: length) {
+    events.append(tracker.add(sighting))
   }
 
   speeds = frames_in(events).map(frame => frame.speed?.to_fixed(3))
@@ -343,13 +325,7 @@ fn take_at(rate: Rate, first: Time, count: Size, start: Size) -> List<Sighting> 
     :fps2997_drop => 2002
   }
 
-  times = times_from(first, count, rate)
-  List.filled_by(count, i => Sighting {
-    time: times[i],
-    direction: :forward,
-    start: start + i * length,
-    end: start + (i + 1) * length,
-  })
+  laid_out(times_from(first, count, rate), start, length: length)
 }
 
 test "a take at another rate doesn't get the last one's, though its time fits the gap" {
