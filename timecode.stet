@@ -9,7 +9,7 @@ import ./src/project_rate {
 }
 import ./src/recording_map { RecordingMap }
 import ./src/rules {
-  gives_no_rate, has_possible_rates, keeps_the_rules, only_fills_in_rates, splits_a_stretch,
+  marks_none_as_given, has_possible_rates, keeps_the_rules, only_fills_in_rates, splits_a_stretch,
 }
 import ./src/scanner { Scanner, too_many_samples }
 import ./src/timeline { Event, SampleRate }
@@ -81,7 +81,7 @@ export fn Reader.finish(take self) -> List<Event> {
 // Returns the events that the end of the audio settles, before any is given the project's rate.
 fn last_events(scanner: Scanner, take tracker: Tracker) -> List<Event> {
   proved require tracker.is_before(scanner.sighted_to)
-  claim gives_no_rate(result) and not splits_a_stretch(old tracker.timeline.history, result)
+  claim marks_none_as_given(result) and not splits_a_stretch(old tracker.timeline.history, result)
 
   var ending = copy scanner
   events = if ending.finish() is some(sighting) { tracker.add(sighting) } else { [] }
@@ -188,8 +188,8 @@ pub proof fn a_project_rate_only_fills_in(
   claim if side_by_side(sample_rate, project_rate, samples) returns (plain, given)
       and plain.finish() returns plain_rest
       and given.finish() returns given_rest {
-    gives_no_rate(plain.history())
-      and gives_no_rate(plain_rest)
+    marks_none_as_given(plain.history())
+      and marks_none_as_given(plain_rest)
       and only_fills_in_rates(plain.history(), given.history(), project_rate)
       and only_fills_in_rates(plain_rest, given_rest, project_rate)
   }

@@ -3,9 +3,9 @@
 
 import ./counting { Rate }
 import ./rules {
-  gives_no_rate, keeps_the_rules, covers, is_pair, vouches_for_frames, confirms_jumps,
+  marks_none_as_given, keeps_the_rules, covers, is_pair, vouches_for_frames, confirms_jumps,
   marks_just_the_jumps, keeps_gaps_whole, names_both_sides, judges_every_break, has_possible_rates,
-  frame_before, learned_rate, rules_out, are_joined, is_bare_pair, splits_a_stretch,
+  frame_before, learned_rate, rules_out, are_joined, is_rateless_pair, splits_a_stretch,
 }
 import ./timeline { Event, Frame }
 
@@ -33,14 +33,14 @@ fn takes_rate(events: [Event], index: Size, rate: Rate) -> Bool {
   if frame.rate is not none { return false }
 
   var first = index, last = index
-  while meets_next(events, first - 1) {
+  while joins_next_without_rate(events, first - 1) {
     invariant 0 <= first <= index and are_joined(events, first, index)
     decreases first
 
     first -= 1
   }
 
-  while meets_next(events, last) {
+  while joins_next_without_rate(events, last) {
     invariant index <= last < events.size and are_joined(events, index, last)
     decreases events.size - last
 
@@ -54,8 +54,8 @@ fn takes_rate(events: [Event], index: Size, rate: Rate) -> Bool {
   true
 }
 
-fn meets_next(events: [Event], index: Int) -> Bool {
-  claim result == is_bare_pair(events, index)
+fn joins_next_without_rate(events: [Event], index: Int) -> Bool {
+  claim result == is_rateless_pair(events, index)
 
   0 <= index < events.size - 1
     and events[index] is :frame(a)
@@ -112,7 +112,7 @@ pub proof fn reports_more(before: [Event], after: [Event], project_rate: Project
 
 // The rules go by learned rates alone, so they hold just as they did before any rate was given.
 pub proof fn breaks_no_rule(events: [Event], project_rate: ProjectRate?, sample_count: Int) {
-  require keeps_the_rules(events, sample_count), gives_no_rate(events)
+  require keeps_the_rules(events, sample_count), marks_none_as_given(events)
   claim keeps_the_rules(as_reported(events, project_rate), sample_count)
   claim has_possible_rates(as_reported(events, project_rate))
 

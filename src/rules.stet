@@ -79,7 +79,8 @@ pub spec fn learned_rate(frame: Frame) -> Rate? {
   if frame.is_rate_given { none } else { frame.rate }
 }
 
-pub spec fn gives_no_rate(events: [Event]) -> Bool {
+// No frame is marked as having the project's rate. Each has a learned one, or none.
+pub spec fn marks_none_as_given(events: [Event]) -> Bool {
   every event in events {
     if event is :frame(frame) { not frame.is_rate_given }
   }
@@ -233,12 +234,13 @@ pub spec fn rules_out(events: [Event], i: Int, rate: Rate) -> Bool {
   }
 }
 
+// The events at `i` and `j` are the same one, or are in one stretch.
 pub spec fn are_joined(events: [Event], i: Int, j: Int) -> Bool {
-  every k in min(i, j)..max(i, j) { is_bare_pair(events, k) }
+  every k in min(i, j)..max(i, j) { is_rateless_pair(events, k) }
 }
 
 // The events at `i` and `i + 1` are frames with no rate that count in order.
-pub spec fn is_bare_pair(events: [Event], i: Int) -> Bool {
+pub spec fn is_rateless_pair(events: [Event], i: Int) -> Bool {
   0 <= i < events.size - 1
     and events[i] is :frame(a)
     and events[i + 1] is :frame(b)

@@ -8,8 +8,8 @@ import ./continuity { is_continuous }
 import ./counting { Rate, Time, is_label }
 import ./framer { Direction }
 import ./rules {
-  confirms_jumps, counts_in_order, covers, gives_no_rate, is_pair, is_triple, judges_every_break,
-  keeps_gaps_whole, marks_just_the_jumps, names_both_sides, vouches_for_frames,
+  confirms_jumps, counts_in_order, covers, marks_none_as_given, is_pair, is_triple,
+  judges_every_break, keeps_gaps_whole, marks_just_the_jumps, names_both_sides, vouches_for_frames,
 }
 import ./sighting { Sighting, is_run, min_run }
 
@@ -26,8 +26,9 @@ pub data Frame {
   end: Size,
   // How fast frames are going by, as measured over this one.
   frames_per_second: F64,
-  // In a stretch that was too short to show how its frames are numbered, this is the project's
-  // rate, or none if there isn't one.
+  // This is learned from the audio where it can be. In a stretch that was too short to show how its
+  // frames are numbered, it's the project's rate. It's none there if the project has no rate, or if
+  // a frame in that stretch has a number that's too high for it.
   rate: Rate?,
   // Whether `rate` was given by the project, and not learned from the audio.
   is_rate_given: Bool = false,
@@ -57,7 +58,7 @@ pub type Timeline {
   claim keeps_gaps_whole(@history)
   claim names_both_sides(@history)
   claim judges_every_break(@history)
-  claim gives_no_rate(@history)
+  claim marks_none_as_given(@history)
   claim if @last is some(frame) {
     is_triple(@history, @history.size - 3) and identical(@history[@history.size - 1], :frame(frame))
   } else {

@@ -4,7 +4,7 @@ import ./appending { may_end_in_a_gap }
 import ./continuity { has_same_pace }
 import ./counting { Rate }
 import ./rules {
-  counts_in_order, follows, gives_no_rate, keeps_the_rules, may_follow, splits_a_stretch,
+  counts_in_order, follows, marks_none_as_given, keeps_the_rules, may_follow, splits_a_stretch,
 }
 import ./sighting { Sighting, is_run, min_run }
 import ./timeline { Event, SampleRate, Timeline }
@@ -59,7 +59,7 @@ pub fn Tracker.add(edit self, sighting: Sighting) -> List<Event> {
 pub fn Tracker.finish(take self, sample_count: Size) -> List<Event> {
   proved require @is_before(sample_count)
   claim keeps_the_rules(old @timeline.history + result, sample_count)
-  claim gives_no_rate(result)
+  claim marks_none_as_given(result)
   claim not splits_a_stretch(old @timeline.history, result)
 
   events = @end_run()
