@@ -1,5 +1,9 @@
 // Gives the project's rate to frames that don't show their own. That's done to events once they're
 // settled, so the tracker can't carry it over as a learned rate, or judge a jump by it.
+//
+// The rate is given to a whole stretch or to none of it. A stretch is frames with no rate that lie
+// back to back and count in order. So it's what the tracker reports of a run that ended before it
+// had shown a rate. The tracker reports that all at once, so no stretch is split between two calls.
 
 import ./counting { Rate }
 import ./rules {
@@ -12,46 +16,54 @@ import ./timeline { Event, Frame }
 // A project at 23.976 gives 24, and one at 29.97 gives 30.
 pub type ProjectRate = Int where it is 24 | 25 | 30
 
-// The tracker reports a stretch with no rate all at once, so each one here is whole.
 pub fn with_project_rate(take events: List<Event>, project_rate: ProjectRate?) -> List<Event> {
   claim identical(result, as_reported(old events, project_rate))
 
   given = project_rate else return events
   rate = numbering_of(given)
-  List.filled_by(events.size, i => {
-    if takes_rate(events, i, rate) { with_rate(events[i], rate) } else { events[i] }
-  })
-}
 
-// Returns whether this event is a frame with no rate, in a stretch whose numbers all exist at this
-// one. Such a stretch is little over a second long, or it would have shown its own.
-fn takes_rate(events: [Event], index: Size, rate: Rate) -> Bool {
-  proved require index < events.size
-  claim result == is_given(events, index, rate)
+  var reported = List<Event>()
+  reported.reserve(events.size)
+  while reported.size < events.size {
+    invariant reported.size <= events.size and not is_rateless_pair(events, reported.size - 1)
+    invariant identical(reported, as_reported(events, project_rate)[..reported.size])
+    decreases events.size - reported.size
 
-  :frame(frame) = events[index] else return false
-  if frame.rate is not none { return false }
+    stretch = stretch_from(events, reported.size) else {
+      reported.push(events[reported.size])
+      continue
+    }
 
-  var first = index, last = index
-  while joins_next_without_rate(events, first - 1) {
-    invariant 0 <= first <= index and are_joined(events, first, index)
-    decreases first
-
-    first -= 1
+    if fits_rate(stretch, rate) {
+      reported.append(stretch.map(event => with_rate(event, rate)))
+    } else {
+      reported.extend(stretch)
+    }
   }
 
+  reported
+}
+
+// Returns the stretch that begins with this event, or none if that isn't a frame with no rate.
+fn stretch_from(events: [Event], first: Size) -> [Event]? {
+  proved require first < events.size
+
+  if not (events[first] is :frame(frame) and frame.rate is none) { return none }
+
+  var last = first
   while joins_next_without_rate(events, last) {
-    invariant index <= last < events.size and are_joined(events, index, last)
+    invariant first <= last < events.size and are_joined(events, first, last)
     decreases events.size - last
 
     last += 1
   }
 
-  for other in first..last + 1 {
-    if events[other] is :frame(member) and not member.time.exists_at(rate) { return false }
-  }
+  events[first..last + 1]
+}
 
-  true
+// Returns whether every number in a stretch exists at this rate.
+fn fits_rate(stretch: [Event], rate: Rate) -> Bool {
+  stretch.all(event => event is :frame(frame) and frame.time.exists_at(rate))
 }
 
 fn joins_next_without_rate(events: [Event], index: Int) -> Bool {

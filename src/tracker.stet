@@ -11,8 +11,8 @@ import ./timeline { Event, SampleRate, Timeline }
 
 pub type Tracker {
   pub readonly timeline: Timeline,
-  // These lie back to back and count in order, but their rate isn't settled yet. That takes two
-  // seconds, so there are never many more than 60.
+  // This is a run, whose frames lie back to back and count in order. Its rate isn't settled yet.
+  // That takes two seconds, so there are never many more than 60.
   pending: List<Sighting> = [],
 }
   claim is_run(@pending, @timeline.reported_to()) and counts_in_order(@pending, none)
@@ -117,7 +117,8 @@ fn Tracker.rate_carried_over(self) -> Rate? {
   if @timeline.jump_to(run[0], rate) is none { rate } else { none }
 }
 
-// Reports what can be trusted of frames that broke off before their rate was settled.
+// Reports what can be trusted of frames that broke off before their rate was settled. If they show
+// no rate at all, they're what project_rate.stet calls a stretch.
 fn Tracker.end_run(edit self) -> List<Event> {
   claim identical(@timeline.history, old @timeline.history + result)
   claim not splits_a_stretch(old @timeline.history, result)
