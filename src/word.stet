@@ -4,6 +4,7 @@
 // an interval between edges is either a whole cell or half of one.
 
 import ./counting { FrameNumber, Hour, Minute, Second, Time }
+import ./jitter { Jitter }
 
 pub const word_bits = 80
 pub const data_bits = 64
@@ -25,60 +26,9 @@ const max_whole = 1.35
 // How far each bit pulls the expected cell toward its own length, so as to follow a drifting speed.
 const tracking = 0.125
 
-// An interval stands out if its error is more than all of these: a fraction of a cell, the samples
-// that rounding can account for, and a multiple of the mean error in its word. The fraction allows
-// for a generator that rounds to its own samples, which at 48 kHz are up to 5% of a cell.
-const stray_fraction = 0.065
-const stray_samples = 1.25
-const stray_multiple = 10.0
-
-// A slower generator slips by more. One of its samples at 16 kHz is up to 15% of a cell, and
-// recording it adds a little.
-const max_slip = 0.17
-
-// No interval may then be off the other way by more than this share of the slip. The expected cell
-// follows a slip by `tracking`, and so accounts for some.
-const max_rebound = 1.0 / 3.0
-
 type Bit = u64 where it <= 1
 
 pub type Progress = unfinished | complete | broken
-
-// How far a word's intervals were from their expected lengths, in fractions of a cell.
-type Jitter {
-  most_over: F64 = 0.0,
-  most_under: F64 = 0.0,
-  total: F64 = 0.0,
-  count: F64 = 0.0,
-  // Every half cell in the sync word was off by at least this much.
-  unevenness: F64 = 0.5,
-}
-
-fn Jitter.add(edit self, error: F64) {
-  @most_over = max(@most_over, error)
-  @most_under = max(@most_under, -error)
-  @total += error.abs()
-  @count += 1.0
-}
-
-// Noise and filters move all of a word's edges, so a cell's limits have to be wide. A click or a
-// dropout can change bits within those limits, and if it comes every frame, as mains buzz does, the
-// wrong words vouch for each other. What gives it away is that the other edges are on time.
-fn Jitter.has_stray(self, cell: F64) -> Bool {
-  worst = max(@most_over, @most_under)
-  worst > stray_fraction
-    and worst * cell > stray_samples
-    and worst * @count > stray_multiple * @total
-    and not @only_slips()
-}
-
-// A generator that rounds to its own samples gains or loses one now and then, and the later edges
-// all move with it. An edge that's moved alone makes one interval long and another short. So does a
-// generator whose cell is an odd number of samples, but it does that in the sync word too.
-fn Jitter.only_slips(self) -> Bool {
-  slip = max(@most_over, @most_under)
-  slip <= max_slip and min(@most_over, @most_under) <= max_rebound * slip + @unevenness
-}
 
 // A word that's partly read. It's always read from bit 79 down to bit 0, whichever way the audio
 // plays, since the sync word at that end gives the speed.
@@ -87,7 +37,7 @@ pub type Word {
   bits_left: Int where 0 <= it <= word_bits,
   pub readonly bits: u64 = 0,
   first_half: F64? = none,
-  jitter: Jitter = Jitter {},
+  jitter: Jitter = Jitter(),
 }
 
 // `sync_length` is the number of samples that the sync word takes.
@@ -101,15 +51,7 @@ pub inline fn Word.add(edit self, interval: F64) -> Progress {
   if interval <= min_half * @cell { return :broken }
 
   is_half = interval < max_half * @cell
-
-  // The sync word can't be misread, and a wrong bit 0 can't count in order. So the edges at both
-  // ends are let off, since a cut or a generator's rounding often moves them.
-  if 1 < @bits_left <= data_bits {
-    expected = if is_half { 0.5 } else { 1.0 }
-    @jitter.add(interval / @cell - expected)
-  } else if @bits_left > data_bits and is_half {
-    @jitter.unevenness = min(@jitter.unevenness, (interval / @cell - 0.5).abs())
-  }
+  @note_error(interval, is_half)
 
   if @first_half.take() is some(half) {
     return if is_half { @add_bit(1, half + interval) } else { :broken }
@@ -118,6 +60,17 @@ pub inline fn Word.add(edit self, interval: F64) -> Progress {
   if not is_half { return @add_bit(0, interval) }
   @first_half = interval
   :unfinished
+}
+
+// The sync word can't be misread, and a wrong bit 0 can't count in order. So no error at either end
+// counts against the word, since a cut or a generator's rounding often moves the edges there.
+inline fn Word.note_error(edit self, interval: F64, is_half: Bool) {
+  if 1 < @bits_left <= data_bits {
+    expected = if is_half { 0.5 } else { 1.0 }
+    @jitter.add_data(interval / @cell - expected)
+  } else if @bits_left > data_bits and is_half {
+    @jitter.add_sync_half(interval / @cell - 0.5)
+  }
 }
 
 fn Word.add_bit(edit self, bit: Bit, length: F64) -> Progress {
@@ -132,7 +85,7 @@ fn Word.add_bit(edit self, bit: Bit, length: F64) -> Progress {
   }
 
   if @bits_left > 0 { return :unfinished }
-  if @jitter.has_stray(@cell) { :broken } else { :complete }
+  if @jitter.cause(@cell) is :click { :broken } else { :complete }
 }
 
 // Returns the time in a complete word, or none if its digits aren't a time. The parity bit is
