@@ -9,8 +9,30 @@ import ./jitter { Jitter }
 pub const word_bits = 80
 pub const data_bits = 64
 
+// Where a word has its time. Each field is two decimal digits, and its tens come 8 bits after its
+// units.
+table Field | first_bit: u8 | tens_mask: u8 {
+  frames    | 0             | 0b11
+  seconds   | 16            | 0b111
+  minutes   | 32            | 0b111
+  hours     | 48            | 0b11
+}
+
+const units_mask = 0b1111
+const tens_offset = 8
+const drop_frame_bit = 10
+
 // The bits that `Word.time` reads.
-pub const time_bits: u64 = 0x030f_070f_070f_070f
+pub const time_bits: u64 = mask_of_time()
+
+fn mask_of_time() -> u64 {
+  var mask: u64 = 1 << drop_frame_bit
+  for field in Field.all {
+    mask |= (units_mask | (u64(field.tens_mask) << tens_offset)) << field.first_bit
+  }
+
+  mask
+}
 
 // Bits 64 to 79 of every word, with bit 64 lowest. They take 29 intervals.
 const sync_word = 0b1011_1111_1111_1100
@@ -92,17 +114,17 @@ fn Word.add_bit(edit self, bit: Bit, length: F64) -> Progress {
 // ignored, since many generators don't set it, and a glitch usually flips two bits.
 pub fn Word.time(self) -> Time? {
   Time {
-    frames: try FrameNumber.of(try decimal(@bits, 0b11)),
-    seconds: try Second.of(try decimal(@bits >> 16, 0b111)),
-    minutes: try Minute.of(try decimal(@bits >> 32, 0b111)),
-    hours: try Hour.of(try decimal(@bits >> 48, 0b11)),
-    is_drop_frame: (@bits >> 10) & 1 == 1,
+    frames: try FrameNumber.of(try @decimal(:frames)),
+    seconds: try Second.of(try @decimal(:seconds)),
+    minutes: try Minute.of(try @decimal(:minutes)),
+    hours: try Hour.of(try @decimal(:hours)),
+    is_drop_frame: (@bits >> drop_frame_bit) & 1 == 1,
   }
 }
 
-// A field has its units in bits 0 to 3, and its tens from bit 8.
-fn decimal(field: u64, tens_mask: u8) -> Int? {
-  units = Int(field & 0b1111)
-  tens = Int((field >> 8) & tens_mask)
+fn Word.decimal(self, field: Field) -> Int? {
+  digits = @bits >> field.first_bit
+  units = Int(digits & units_mask)
+  tens = Int((digits >> tens_offset) & field.tens_mask)
   if units <= 9 { tens * 10 + units } else { none }
 }
