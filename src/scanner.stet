@@ -5,23 +5,10 @@
 // smoothing of the one before and half as many samples. Together they cost twice what the first
 // does, and there's no lock to lose when the speed changes.
 
-import ./framer { Framer, Reading }
+import ./framer { Reading }
+import ./lane { Lane, is_borne_out, lane_count }
 import ./sighting { Sighting }
-import ./slicer { Slicer }
-import ./waveform { Waveform }
-
-// The last lane averages 256 samples, which suits a tenth of normal speed at 192 kHz.
-const lane_count = 8
-
-// A lane's place in the row. Each of its levels is the mean of `2 << depth` samples.
-type Depth = Int where 0 <= it < lane_count
-
-type Lane {
-  waveform: Waveform = Waveform(1.0),
-  previous: F64 = 0.0,
-  slicer: Slicer = Slicer(),
-  framer: Framer = Framer(),
-}
+import ./word { word_half_cells }
 
 pub type Scanner {
   lanes: [Lane; lane_count],
@@ -32,9 +19,7 @@ pub type Scanner {
   claim @sighted_to <= @sample_count
 
 pub fn Scanner.new() -> Scanner {
-  var lanes = [Lane {}; lane_count]
-  for depth in 1..lane_count { lanes[depth].waveform = Waveform(F64(1 << depth)) }
-  Scanner { lanes }
+  Scanner { lanes: [Lane(0), Lane(1), Lane(2), Lane(3), Lane(4), Lane(5), Lane(6), Lane(7)] }
 }
 
 // Sightings come in order, and never overlap.
@@ -57,15 +42,15 @@ pub fn Scanner.add(edit self, sample: F32) -> Sighting? {
   var level = if sample.is_finite() { F64(sample) } else { 0.0 }, found: Sighting? = none
   for depth in 0..lane_count {
     edit lane = @lanes[depth]
-    lane.waveform.add(level, @sample_count >> depth)
-    level = (level + replace(edit lane.previous, level)) / 2.0
-    if lane.slicer.add(level) is some(edge) {
-      reading = lane.framer.add_edge(max(edge, 0.0) * F64(1 << depth))
-      if found is none and reading is some(word) { found = @accept(word, depth) }
+    count = @sample_count >> depth
+    level = lane.smooth(level, count)
+    if lane.find_edge(level) is some(edge) {
+      reading = lane.add_edge(edge)
+      if found is none and reading is some(word) { found = @accept(word) }
     }
 
-    // Every other level goes on to the next lane.
-    if (@sample_count >> depth) & 1 == 1 { break }
+    // Every other mean goes on to the next lane, so those don't overlap.
+    if count & 1 == 1 { break }
   }
 
   found
@@ -80,40 +65,36 @@ pub fn Scanner.finish(edit self) -> Sighting? {
   claim @has_moved_on(old @sighted_to, result)
 
   for depth in 0..lane_count {
-    reading = @lanes[depth].framer.add_edge(F64(@sample_count)) else continue
-    if @accept(reading, depth) is some(sighting) { return sighting }
+    reading = @lanes[depth].add_edge(F64(@sample_count)) else continue
+    if @accept(reading) is some(sighting) { return sighting }
   }
 
   none
 }
 
+// Makes a word the latest sighting, if it's new and the signal's steps bear it out.
+fn Scanner.accept(edit self, reading: Reading) -> Sighting? {
+  sighting = try @sighting_if_new(reading)
+  if not is_borne_out(reading, @lanes) { return none }
+
+  @sighted_to = sighting.end
+  sighting
+}
+
 // Several lanes usually read the same word. The one with the least smoothing is both the first to
-// finish and the most exact, so the others are dropped here.
-fn Scanner.accept(edit self, reading: Reading, depth: Depth) -> Sighting? {
-  if depth > 0 and blurs(reading, depth) { return none }
-
-  var start = @nearest_sample(reading.start)
-  end = @nearest_sample(reading.end)
-
-  // Lanes disagree a little about the edge that two frames share, but by less than half a bit.
-  if (start - @sighted_to).abs() <= (end - start) / 160 { start = @sighted_to }
-  if not @sighted_to <= start < end or not @is_borne_out(reading) { return none }
-
-  @sighted_to = end
+// finish and the most exact, so this returns none for the others, which overlap its sighting.
+fn Scanner.sighting_if_new(self, reading: Reading) -> Sighting? {
+  (start, end) = @samples_of(reading)
+  if not @sighted_to <= start < end { return none }
   Sighting { time: reading.time, direction: reading.direction, start, end }
 }
 
-// The lane with the most detail that still holds a word judges it. One that's too slow for them
-// all, at over 250,000 samples, goes by its crossings alone.
-fn Scanner.is_borne_out(self, reading: Reading) -> Bool {
-  judge = @lanes.first_where(lane => lane.waveform.holds(reading)) else return true
-  judge.waveform.bears_out(reading)
-}
-
-// A lane that averages over more than half a bit all but erases a 1. It can then smooth a short
-// dropout into a well-timed 0, so only the first lane, which has none to defer to, may try.
-fn blurs(reading: Reading, depth: Depth) -> Bool {
-  F64(2 << depth) > (reading.end - reading.start) / 160.0
+// Returns where a word starts and ends. Lanes disagree about the edge that two frames share, but by
+// less than half a bit, so a word that's that near the last sighting starts where it ended.
+fn Scanner.samples_of(self, reading: Reading) -> (Size, Size) {
+  (start, end) = (@nearest_sample(reading.start), @nearest_sample(reading.end))
+  meets_last = (start - @sighted_to).abs() <= (end - start) / word_half_cells
+  (if meets_last { @sighted_to } else { start }, end)
 }
 
 fn Scanner.nearest_sample(self, position: F64) -> Size {

@@ -7,6 +7,7 @@ import ./counting { FrameNumber, Hour, Minute, Second, Time }
 import ./jitter { Jitter }
 
 pub const word_bits = 80
+pub const word_half_cells = 2 * word_bits
 pub const data_bits = 64
 
 // Where a word has its time. Each field is two decimal digits, and its tens come 8 bits after its
