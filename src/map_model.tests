@@ -1,5 +1,5 @@
-// A slow, plain model of the map, written from the ticket's words. It counts frame by frame, and
-// calls none of the library's code.
+// A slow, plain model of the map, written from its rules in README.md and NOTES.md. It counts frame
+// by frame, and calls none of the library's code.
 
 import ./counting { Rate, Time }
 import ./fixtures { at, times_from }

@@ -5,7 +5,7 @@ import ./recording_map { RecordingMap }
 import ./rules {
   covers, end_of, frame_before, keeps_gaps_whole, names_both_sides, start_of, vouches_for_frames,
 }
-import ./segment { OpenSegment, Segment, missing_between }
+import ./segment { OpenSegment, Segment, Side, missing_between }
 import ./span { Span, lie_in_order, span_of, spans_after, spans_before, spans_between }
 import ./timeline { Event, Frame, SampleRate }
 
@@ -25,8 +25,8 @@ pub type Mapper {
   claim every span in @spans { span.end <= mapped_to(@history) }
   claim if @spans.is_empty() { @history is [] | [:gap(_)] }
   claim if @open is some(open) {
-    identical(frame_before(@history, @history.size), open.last)
-      and open.last.end == mapped_to(@history)
+    identical(frame_before(@history, @history.size), open.last())
+      and open.last().end == mapped_to(@history)
   }
 
 // Nothing is estimated in a gap until what follows it is known.
@@ -61,31 +61,32 @@ pub fn Mapper.add(edit self, events: [Event]) {
   for index, event in events {
     invariant identical(@history, old @history + events[..index])
 
-    next_frame = if events.get(index + 1) is some(:frame(frame)) { some(frame) } else { none }
-    @add_event(event, next_frame)
+    if event is :frame(frame) {
+      next_out = if events.get(index + 1) is some(:frame(next)) { some(next) } else { none }
+      @add_frame(Side { nearest: frame, next_out })
+    } else {
+      @add_gap_or_jump(event)
+    }
   }
 }
 
-fn Mapper.add_event(edit self, event: Event, next_frame: Frame?) {
-  proved require may_come_next(@history, event)
+// What a gap holds depends on the frames after it, so only a jump changes anything yet.
+fn Mapper.add_gap_or_jump(edit self, event: Event) {
+  proved require event is not :frame(_) and may_come_next(@history, event)
   claim identical(@history, old @history + [event])
 
-  match event {
-    :frame(frame) => return @add_frame(frame, next_frame)
-    :gap(_) => {}  // What a gap holds depends on the frame after it.
-    :jump(_) => @close_segment()
-  }
-
+  if event is :jump(_) { @close_segment() }
   @history = proof_only(@history + [event])
 }
 
-fn Mapper.add_frame(edit self, frame: Frame, next_frame: Frame?) {
-  proved require frame.start == end_of_all(@history)
-  claim identical(@history, old @history + [Event.frame(frame)])
+// Adds the nearest frame of this side, and bridges any gap before it that fits.
+fn Mapper.add_frame(edit self, after: Side) {
+  proved require after.nearest.start == end_of_all(@history)
+  claim identical(@history, old @history + [Event.frame(after.nearest)])
 
-  if edit @open is some(open)
-      and missing_between(open.next_to_last, open.last, frame, next_frame) is some(missing) {
-    @spans.append(spans_between(open.last, missing, frame.start))
+  frame = after.nearest
+  if edit @open is some(open) and missing_between(open.ending, after) is some(missing) {
+    @spans.append(spans_between(open.last(), missing, frame.start))
     open.add(frame, missing)
   } else {
     @close_segment()
@@ -106,7 +107,7 @@ pub fn Mapper.finish(take self, sample_count: Size) -> RecordingMap {
   proved require sample_count == end_of_all(@history)
   claim result.sample_count == sample_count and are_honest(result.spans, old @history)
 
-  closing = if @open is some(open) { spans_after(open.last, sample_count) } else { [] }
+  closing = if @open is some(open) { spans_after(open.last(), sample_count) } else { [] }
   @close_segment()
   Mapper { segments, spans, .. } = take self
   RecordingMap(sample_count, segments, spans + closing)

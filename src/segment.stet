@@ -31,32 +31,36 @@ pub const max_missing = 250
 
 pub type Missing = Int where 0 <= it <= max_missing
 
-// Takes two frames with no jump between them, and the next one out on each side. Returns how many
-// are missing between the two, or none if the second begins a new segment.
-pub fn missing_between(earlier: Frame?, before: Frame, after: Frame, later: Frame?) -> Missing? {
-  proved require before.end <= after.start
+// The frames on one side of a gap. A dropout can clip the nearest one, so the next one out from the
+// gap may give a frame's length instead.
+pub data Side { nearest: Frame, next_out: Frame? }
+
+// Takes two sides with no jump between them. Returns how many frames are missing there, which is 0
+// if they meet, or none if the second side begins a new segment.
+pub fn missing_between(before: Side, after: Side) -> Missing? {
+  proved require before.nearest.end <= after.nearest.start
   claim if result is some(missing) {
-    before.direction == after.direction
-      and before.rate == after.rate
-      and before.end + missing <= after.start
+    before.nearest.direction == after.nearest.direction
+      and before.nearest.rate == after.nearest.rate
+      and before.nearest.end + missing <= after.nearest.start
   }
 
-  if before.direction != after.direction or before.rate != after.rate { return none }
+  (from, to) = (before.nearest, after.nearest)
+  if from.direction != to.direction or from.rate != to.rate { return none }
 
-  gap = after.start - before.end
+  gap = to.start - from.end
   if gap == 0 { return 0 }
 
-  rate = try before.rate
-  moved = after.time.position(rate) - before.time.position(rate)
-  played = if before.direction is :forward { moved } else { -moved }
+  rate = try from.rate
+  moved = to.time.position(rate) - from.time.position(rate)
+  played = if from.direction is :forward { moved } else { -moved }
   missing = try Missing.of((played - 1).floor_mod(rate.frames_per_day))
-  fits = fits_side(gap, missing, before, earlier) and fits_side(gap, missing, after, later)
+  fits = before.fits(gap, missing) and after.fits(gap, missing)
   if missing > 0 and fits { missing } else { none }
 }
 
-// A dropout can clip the frame beside it, so the next one out may give the length instead.
-fn fits_side(gap: Int, missing: Missing, nearest: Frame, next_out: Frame?) -> Bool {
-  fills(gap, missing, nearest) or (next_out is some(frame) and fills(gap, missing, frame))
+fn Side.fits(self, gap: Int, missing: Missing) -> Bool {
+  fills(gap, missing, @nearest) or (@next_out is some(frame) and fills(gap, missing, frame))
 }
 
 // Returns whether this many frames like this one would fill the gap, to within a quarter of one.
@@ -68,30 +72,32 @@ fn fills(gap: Int, missing: Missing, like: Frame) -> Bool {
 // A segment that later frames may still join.
 pub type OpenSegment {
   first: Frame,
-  pub readonly next_to_last: Frame? = none,
-  pub readonly last: Frame,
+  // Its latest frames, which are the side before any gap that comes next.
+  pub readonly ending: Side,
   is_rate_given: Bool,
   frames_read: Size = 1,
   frames_missing: Size = 0,
   samples_read: Size,
 }
   // So none of the counts can overflow.
-  claim @frames_read <= @samples_read and @samples_read + @frames_missing <= @last.end
+  claim @frames_read <= @samples_read and @samples_read + @frames_missing <= @ending.nearest.end
 
 pub fn OpenSegment.new(frame: Frame) -> OpenSegment {
   OpenSegment {
     first: frame,
-    last: frame,
+    ending: Side { nearest: frame, next_out: none },
     is_rate_given: frame.is_rate_given,
     samples_read: frame.end - frame.start,
   }
 }
 
+pub fn OpenSegment.last(self) -> Frame { @ending.nearest }
+
 // Adds a frame that comes after this many missing ones.
 pub fn OpenSegment.add(edit self, frame: Frame, missing: Missing) {
-  proved require @last.end + missing <= frame.start
+  proved require @last().end + missing <= frame.start
 
-  @next_to_last = replace(edit @last, frame)
+  @ending = Side { nearest: frame, next_out: @last() }
   @is_rate_given = @is_rate_given and frame.is_rate_given
   @frames_read += 1
   @frames_missing += missing
@@ -107,9 +113,9 @@ pub fn OpenSegment.closed(self, sample_rate: SampleRate) -> Segment {
 
   Segment {
     first: @first.time,
-    last: @last.time,
+    last: @last().time,
     start: @first.start,
-    end: @last.end,
+    end: @last().end,
     direction: @first.direction,
     rate: @first.rate,
     is_rate_given: @is_rate_given,
