@@ -130,7 +130,7 @@ static Splice splice_at_random(const Format &format, std::mt19937 &random) {
     next = {minute / 60, minute % 60, int(random() % 60), int(2 + random() % 22), next.is_drop_frame};
   }
 
-  // NOTES.md lets a jump from frame 23 or 24 to the next second pass for a lower rate.
+  // README.md lets a jump from frame 23 or 24 to the next second pass for a lower rate.
   const Time last = times[splice.first_take - 1];
   const bool may_pass = splice.is_small && (last.frames == 23 || last.frames == 24) && next.frames == 0;
   if (may_pass) return splice_at_random(format, random);
@@ -169,7 +169,7 @@ static void test_a_jump_among_damage_is_reported_once(int rounds) {
       continue;
     }
 
-    // NOTES.md lets a small jump hide in a long gap, or in one where neither side has a rate.
+    // README.md lets a small jump hide in a long gap, or in one where neither side has a rate.
     const Frame &from = after[-1], &to = after[0];
     const bool is_short = to.start - from.end <= 20 * (to.end - to.start);
     const bool may_hide = splice.is_small && !(is_short && (from.rate.is_some || to.rate.is_some));
